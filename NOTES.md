@@ -1,0 +1,16 @@
+# Notes
+
+## Open questions about the spec
+- **How many dice does a new set have?** The spec doesn't say. It has as many as the original, unless `--count` says otherwise.
+- **Is an available shape one blank, or a supply?** `d12` is taken as a supply, and `1d12` as one blank.
+- **Must a new set have as many rolls as the original?** No: the spec asks for the same probabilities, so a d12 that shows 1 to 6 twice may stand in for a d6.
+- **Should a factor that isn't cyclotomic be split further?** It isn't. It moves between dice whole, and the report says that sets may be missing because of it.
+
+## Rules that must always hold
+1. Every set that I'm offered rolls each total with exactly the chance that my original dice do.
+2. I can make every set: each die fits one of my blanks, with one number on every face, and no number is needed a negative count of times.
+3. No number is outside the limits that I gave.
+4. I never see the same set twice, with its dice or its faces in another order.
+5. I'm told about every factor that was left unsplit.
+6. Unless I'm told that a factor was left unsplit or that the list was cut short, no set is missing.
+7. The chances that I'm shown for doubles and other side effects are exact.
