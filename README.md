@@ -1,0 +1,3 @@
+# redice
+
+Finds new face numbers for dice that roll exactly the same totals.

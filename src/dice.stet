@@ -1,0 +1,20 @@
+// Dice, and the plain facts about a set of them.
+
+// The number on each face, lowest first, so that there's only one way to write a die.
+pub type Die = List<Int> where it.size >= 2 and it.is_sorted()
+
+// A count doesn't fit in 64 bits, so no exact answer can be given.
+pub type TooLarge {}
+
+pub fn lowest(die: Die) -> Int { die[0] }
+pub fn highest(die: Die) -> Int { die[die.size - 1] }
+
+pub fn lowest_total(dice: [Die]) -> Int { dice.sum(die => lowest(die)) }
+pub fn highest_total(dice: [Die]) -> Int { dice.sum(die => highest(die)) }
+
+// How many equally likely ways the dice can land.
+pub fn roll_count(dice: [Die]) -> Int {
+  var count = 1
+  for die in dice { count = count.checked_mul(die.size) else fail TooLarge {} }
+  count
+}

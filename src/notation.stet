@@ -1,0 +1,60 @@
+// How a member writes dice on the command line.
+import ./dice { Die }
+
+// A polynomial takes memory for every number between a die's lowest and highest, so a slip of the
+// finger is refused before it can fill the machine.
+pub const largest_number = 1_000_000
+
+pub type Label = Int where -largest_number <= it <= largest_number
+pub type Quantity = Int where 1 <= it <= largest_number
+
+pub table Mistake | advice: Str {
+  not_dice        | "write dice as d6, 2d6, 0..9, 1,2,2,3 or 4x-1,0,1"
+  too_few_faces   | "a die needs at least 2 faces"
+  bad_quantity    | "the number of dice has to be at least 1"
+  out_of_range    | "numbers have to be between -1,000,000 and 1,000,000"
+}
+
+// Reads one or more dice that are alike, such as `d6`, `2d6`, `0..9`, `1,2,2,3` or `4x-1,0,1`.
+pub fn parse_dice(text: Str) -> (Quantity, Die) {
+  if text.cut('d') is (quantity, some(faces)) {
+    die = die_of(numbers_between(1, parse_number(faces)))
+    return (if quantity.is_empty() { 1 } else { parse_quantity(quantity) }, die)
+  }
+
+  if text.cut('x') is (quantity, some(faces)) {
+    return (parse_quantity(quantity), parse_faces(faces))
+  }
+
+  (1, parse_faces(text))
+}
+
+fn parse_faces(text: Str) -> Die {
+  if text.cut_text("..") is (low, some(high)) {
+    return die_of(numbers_between(parse_number(low), parse_number(high)))
+  }
+
+  var labels = List<Int>()
+  for label in text.split(',') { labels.push(parse_number(label.trim())) }
+  die_of(labels)
+}
+
+fn numbers_between(low: Label, high: Label) -> List<Int> {
+  var numbers = List<Int>()
+  for number in low..=high { numbers.push(number) }
+  numbers
+}
+
+fn die_of(labels: [Int]) -> Die {
+  if labels.size < 2 { fail Mistake.too_few_faces }
+  labels.sorted()
+}
+
+fn parse_quantity(text: Str) -> Quantity {
+  Quantity.of(parse_number(text)) else fail Mistake.bad_quantity
+}
+
+fn parse_number(text: Str) -> Label {
+  number = text.to_int() else fail Mistake.not_dice
+  Label.of(number) else fail Mistake.out_of_range
+}

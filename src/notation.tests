@@ -1,0 +1,20 @@
+test "reads each way of writing dice" {
+  expect parse_dice("d4") == (1, [1, 2, 3, 4])
+  expect parse_dice("3d2") == (3, [1, 2])
+  expect parse_dice("0..3") == (1, [0, 1, 2, 3])
+  expect parse_dice("3, 1,2,2") == (1, [1, 2, 2, 3])
+  expect parse_dice("4x-1,0,1") == (4, [-1, 0, 1])
+  expect parse_dice("2x-1..1") == (2, [-1, 0, 1])
+}
+
+test "refuses what isn't a die, and says why" {
+  expect parse_dice(each("", "d", "2d", "six", "1,,2", "2d6+1", "x1,2", "1.5,2")) fails :not_dice
+  expect parse_dice(each("6", "d1", "d0", "d-4", "5..1")) fails :too_few_faces
+  expect parse_dice(each("0d6", "-1x1,2")) fails :bad_quantity
+  expect parse_dice(each("d1000001", "-1000001,0")) fails :out_of_range
+}
+
+test "faces read back in order, however they were written" (a: Label, b: Label, rest: List<Label>) {
+  labels = (rest + [a, b]).map(label => Int(label))
+  expect parse_dice(labels.map(label => "{label}").join(",")).1 == labels.sorted()
+}
