@@ -13,8 +13,21 @@ pub fn lowest_total(dice: [Die]) -> Int { dice.sum(die => lowest(die)) }
 pub fn highest_total(dice: [Die]) -> Int { dice.sum(die => highest(die)) }
 
 // How many equally likely ways the dice can land.
+pub spec fn rolls(dice: [Die]) -> Int {
+  claim result >= 1
+
+  if dice.size == 0 { 1 } else { rolls(dice[..dice.size - 1]) * dice[dice.size - 1].size }
+}
+
 pub fn roll_count(dice: [Die]) -> Int {
+  claim if succeeds { result == rolls(dice) }
+
   var count = 1
-  for die in dice { count = count.checked_mul(die.size) else fail TooLarge {} }
+  for at, die in dice {
+    invariant count == rolls(dice[..at])
+
+    count = count.checked_mul(die.size) else fail TooLarge {}
+  }
+
   count
 }

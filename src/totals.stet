@@ -1,0 +1,134 @@
+// How often dice roll each total. This counts from the faces alone, and shares no code with the
+// search, so that it can judge what the search finds.
+import ./dice { Die, highest, lowest, roll_count, rolls }
+
+// How many of the dice's rolls add up to `total`.
+pub spec fn ways(dice: [Die], total: Int) -> Int {
+  if dice.size == 0 {
+    return if total == 0 { 1 } else { 0 }
+  }
+
+  others = dice[..dice.size - 1]
+  dice[dice.size - 1].sum(face => ways(others, total - face))
+}
+
+// Every total is as likely with one set as with the other. The fractions are cross-multiplied.
+pub spec fn same_odds(a: [Die], b: [Die]) -> Bool {
+  every total: Int { ways(a, total) * rolls(b) == ways(b, total) * rolls(a) }
+}
+
+// `counts[i]` rolls add up to `lowest + i`.
+pub data Totals { lowest: Int, counts: List<Int> }
+
+spec fn count_at(counts: [Int], at: Int) -> Int {
+  if 0 <= at < counts.size { counts[at] } else { 0 }
+}
+
+spec fn Totals.describes(self, dice: [Die]) -> Bool {
+  @lowest == dice.sum(die => die[0])
+    and @lowest + @counts.size - 1 == dice.sum(die => die[die.size - 1])
+    and every at in 0..@counts.size { @counts[at] == ways(dice, @lowest + at) }
+}
+
+pub fn count_totals(dice: [Die]) -> Totals {
+  claim result.describes(dice)
+
+  var totals = Totals { lowest: 0, counts: [1] }
+  for at, die in dice {
+    invariant totals.describes(dice[..at])
+
+    spec before = totals
+    totals = totals.with_die(die)
+    prove every i in 0..totals.counts.size {
+      totals.counts[i] == ways(dice[..at + 1], totals.lowest + i)
+    } by {
+      one_more_die(before, dice[..at], die, i + die[0])
+    }
+  }
+
+  totals
+}
+
+fn Totals.with_die(self, die: Die) -> Totals {
+  claim result.lowest == @lowest + die[0]
+  claim result.counts.size == @counts.size + die[die.size - 1] - die[0]
+  claim every i in 0..result.counts.size {
+    result.counts[i] == die.sum(face => count_at(@counts, i + die[0] - face))
+  }
+
+  var counts = List.filled(@counts.size + highest(die) - lowest(die), 0)
+  for at, face in die {
+    invariant every i in 0..counts.size {
+      counts[i] == die[..at].sum(done => count_at(@counts, i + die[0] - done))
+    }
+
+    add_shifted(edit counts, @counts, face - lowest(die))
+  }
+
+  Totals { lowest: @lowest + lowest(die), counts }
+}
+
+fn add_shifted(edit sums: [Int], counts: [Int], shift: Int) {
+  require 0 <= shift <= sums.size - counts.size
+  claim every at in 0..sums.size { sums[at] == (old sums)[at] + count_at(counts, at - shift) }
+
+  for done, count in counts {
+    invariant every at in 0..sums.size {
+      sums[at] == (old sums)[at] + count_at(counts[..done], at - shift)
+    }
+
+    sums[shift + done] += count
+  }
+}
+
+pub fn has_same_odds(a: [Die], b: [Die]) -> Bool {
+  claim if succeeds and result { same_odds(a, b) }
+
+  // These come first: once the rolls are known to fit in an Int, so does each total's count.
+  (first_rolls, second_rolls) = (roll_count(a), roll_count(b))
+  (first, second) = (count_totals(a), count_totals(b))
+  if first.lowest != second.lowest or first.counts.size != second.counts.size { return false }
+  for at, count in first.counts {
+    if i128(count) * second_rolls != i128(second.counts[at]) * first_rolls { return false }
+  }
+
+  prove every total: Int { ways(a, total) * rolls(b) == ways(b, total) * rolls(a) } by {
+    covers_every_total(first, a, total)
+    covers_every_total(second, b, total)
+  }
+
+  true
+}
+
+proof fn no_ways_outside(dice: [Die], total: Int) {
+  require total < dice.sum(die => die[0]) or total > dice.sum(die => die[die.size - 1])
+  claim ways(dice, total) == 0
+  decreases dice.size
+
+  if dice.size > 0 {
+    others = dice[..dice.size - 1]
+    last = dice[dice.size - 1]
+    prove every face in last { ways(others, total - face) == 0 } by {
+      no_ways_outside(others, total - face)
+    }
+  }
+}
+
+proof fn covers_every_total(totals: Totals, dice: [Die], total: Int) {
+  require totals.describes(dice)
+  claim ways(dice, total) == count_at(totals.counts, total - totals.lowest)
+
+  if not (0 <= total - totals.lowest < totals.counts.size) { no_ways_outside(dice, total) }
+}
+
+proof fn one_more_die(totals: Totals, others: [Die], faces: [Int], at: Int) {
+  require totals.describes(others)
+  claim faces.sum(face => count_at(totals.counts, at - face))
+    == faces.sum(face => ways(others, totals.lowest + at - face))
+
+  prove every face in faces {
+    count_at(totals.counts, at - face) == ways(others, totals.lowest + at - face)
+  } by {
+    covers_every_total(totals, others, totals.lowest + at - face)
+  }
+}
