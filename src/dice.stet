@@ -4,7 +4,7 @@
 pub type Die = List<Int> where it.size >= 2 and it.is_sorted()
 
 // A count doesn't fit in 64 bits, so no exact answer can be given.
-pub type TooLarge {}
+pub data TooLarge {}
 
 pub fn lowest(die: Die) -> Int { die[0] }
 pub fn highest(die: Die) -> Int { die[die.size - 1] }
