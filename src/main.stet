@@ -3,6 +3,7 @@ import cli
 import io
 import system
 import ./dice { Die, TooLarge, roll_count }
+import ./factoring { factor_totals }
 import ./notation
 import ./report
 
@@ -34,6 +35,7 @@ fn read_original(words: [Text]) -> List<Die> {
 fn run(options: Options) -> u8 {
   original = read_original(options.dice)
   Console.print(report.describe_original(original))
+  Console.print(report.describe_factoring(original, factor_totals(original)))
   0
 }
 

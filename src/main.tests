@@ -21,3 +21,14 @@ test "refuses dice that it can't read or count" with scenarios {
     expect run_command("").exit_code == 2
   })
 }
+
+test "shows the factors, and discloses each that's left unsplit" with scenarios {
+  with_tool(() => {
+    split = run_command("2d6").stdout
+    expect split.contains("= x^2 * C2^2 * C3^2 * C6^2\n") and not split.contains("Left unsplit")
+
+    unsplit = run_command("1,1,2 1,2,4 1,1,2,2").stdout
+    expect unsplit.contains("= 2x^3 * C2 * U1 * U2\n")
+    expect unsplit.contains("  U1 = 2 + x\n  U2 = 1 + x + x^3\nLeft unsplit: U1, U2.")
+  })
+}

@@ -1,0 +1,76 @@
+// Factors the polynomial of a set's totals. That's the product of its dice's polynomials, which are
+// factored one at a time, so that what's left unsplit of two dice stays two pieces.
+import ./cyclotomic { candidate_orders, cyclotomic }
+import ./dice { Die, highest, lowest, lowest_total }
+import ./polynomial { Polynomial, degree, divide }
+
+pub type Kind = cyclotomic(order: Int) | unsplit
+pub data Factor { kind: Kind, polynomial: Polynomial }
+
+// Its value at x = 1. Giving a die this factor multiplies the faces that it needs by this much.
+pub fn Factor.weight(self) -> Int { @polynomial.sum() }
+
+// How many copies there are of each of a Factoring's factors.
+pub type Powers = List<Int>
+
+// The totals are `repeats` times x^`lowest_total` times each factor to its power.
+pub data Factoring {
+  repeats: Int,
+  lowest_total: Int,
+  factors: List<Factor>,
+  powers: Powers,
+  original_shares: List<Powers>,  // How the original dice share those powers out.
+}
+
+pub fn factor_totals(original: [Die]) -> Factoring {
+  factors_by_die = original.map(die => factor_die(die))
+  all_copies = factors_by_die.flat_map(copies => copies)
+  var factors = Set.of(all_copies).keys()
+  factors.sort_by(factor => if factor.kind is :cyclotomic(order) { (0, order) } else { (1, 0) })
+
+  var repeats = 1
+  for die in original { repeats *= common_divisor(face_counts(die)) }
+
+  Factoring {
+    repeats,
+    lowest_total: lowest_total(original),
+    factors,
+    powers: powers_of(factors, all_copies),
+    original_shares: factors_by_die.map(copies => powers_of(factors, copies)),
+  }
+}
+
+fn powers_of(factors: [Factor], copies: [Factor]) -> Powers {
+  factors.map(factor => Int(copies.count(other => other == factor)))
+}
+
+// How many faces show each number, from the die's lowest up.
+fn face_counts(die: Die) -> Polynomial {
+  var counts = List.filled(highest(die) - lowest(die) + 1, 0)
+  for label in die { counts[label - lowest(die)] += 1 }
+  counts
+}
+
+fn common_divisor(counts: [Int]) -> Int {
+  var divisor = 0
+  for count in counts { divisor = divisor.gcd(count) }
+  divisor
+}
+
+// Lists each factor as often as it divides the die.
+fn factor_die(die: Die) -> List<Factor> {
+  counts = face_counts(die)
+  repeats = common_divisor(counts)
+  var rest: Polynomial = counts.map(count => count / repeats)
+  var factors = List<Factor>()
+  for order in candidate_orders(rest) {
+    polynomial = cyclotomic(order)
+    loop {
+      rest = divide(rest, polynomial) else break
+      factors.push(Factor { kind: :cyclotomic(order), polynomial })
+    }
+  }
+
+  if degree(rest) > 0 { factors.push(Factor { kind: :unsplit, polynomial: rest }) }
+  factors
+}
