@@ -1,0 +1,60 @@
+// The sets that a member is offered. The search only proposes them. The report prints from an
+// Offers, which can't hold a set that breaks a rule.
+import ./dice { Die, highest, lowest }
+import ./request { Request }
+import ./totals { has_same_odds, same_odds }
+
+pub type Offers { pub readonly request: Request, pub readonly sets: Set<List<Die>> }
+  claim every set in @sets { same_odds(set, @request.original) }
+  claim every set in @sets { fits_blanks(set, @request) }
+  claim every set in @sets { within_limits(set, @request) }
+  claim every set in @sets { set.is_sorted() }
+
+// Two offers never differ only in the order of their dice.
+pub proof fn appears_once(offers: Offers, a: List<Die>, b: List<Die>) {
+  require offers.sets.has(a), offers.sets.has(b), is_permutation(a, b)
+  claim a == b
+
+  permutation_sorted(a, b, (first, second) => first < second)
+}
+
+spec fn fits_blanks(set: [Die], request: Request) -> Bool {
+  set.size == request.count and every die in set {
+    request.blanks.get(die.size) is some(available)
+      and set.count(other => other.size == die.size) <= available
+  }
+}
+
+spec fn within_limits(set: [Die], request: Request) -> Bool {
+  every die in set {
+    every label in die {
+      label >= request.min and if request.max is some(top) { label <= top }
+    }
+  }
+}
+
+pub fn Offers.new(take request: Request) -> Offers { Offers { request, sets: Set() } }
+
+// Adds the set, unless it's the original or is already here.
+pub fn Offers.propose(edit self, dice: [Die]) {
+  claim identical(@request, old @request)
+
+  set = dice.sorted()
+  if set == @request.original.sorted() or @sets.has(set) { return }
+  if not has_same_odds(set, @request.original) { panic("the search keeps every total's chance") }
+  if not can_be_made(set, @request) { panic("the search keeps to the blanks and the limits") }
+  @sets.add(set)
+}
+
+fn can_be_made(set: [Die], request: Request) -> Bool {
+  claim if result { fits_blanks(set, request) and within_limits(set, request) }
+
+  for die in set {
+    available = request.blanks.get(die.size) else return false
+    if set.count(other => other.size == die.size) > available { return false }
+    if lowest(die) < request.min { return false }
+    if request.max is some(top) and highest(die) > top { return false }
+  }
+
+  set.size == request.count
+}

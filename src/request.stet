@@ -1,0 +1,13 @@
+// What a member asks for.
+import ./dice { Die }
+
+// With more dice than this, even coins would have too many rolls to count in 64 bits.
+pub type DiceCount = Int where 1 <= it <= 62
+
+pub data Request {
+  original: List<Die>,
+  blanks: Map<Int, Int>,  // How many there are with each number of faces.
+  count: DiceCount,       // How many dice a new set has.
+  min: Int,
+  max: Int?,
+}
