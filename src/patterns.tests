@@ -1,0 +1,21 @@
+import ./factoring { factor_totals }
+import ./helpers { dice_of }
+
+fn labels_from(original: Str, faces: Int, width: Int) -> List<List<Int>> {
+  patterns = find_patterns(factor_totals(dice_of(original)), [faces], width)
+  patterns.map(pattern => pattern.labels).sorted()
+}
+
+test "a factor with a negative coefficient is used only where another cancels it" {
+  expect labels_from("2d6", faces: 2, width: 10) == [[0], [0, 1], [0, 3]]
+  expect labels_from("2d6", faces: 3, width: 10) == [[0], [0, 1, 2], [0, 2, 4]]
+}
+
+test "a pattern may be exactly as wide as the limit" {
+  expect labels_from("2d6", faces: 6, width: 7).has([0, 2, 3, 4, 5, 7])
+  expect not labels_from("2d6", faces: 6, width: 6).has([0, 2, 3, 4, 5, 7])
+}
+
+test "a larger blank repeats every label alike" {
+  expect Pattern { powers: [2], labels: [0, 1, 1, 2] }.on_blank(8) == [0, 0, 1, 1, 1, 1, 2, 2]
+}
