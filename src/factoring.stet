@@ -22,6 +22,13 @@ pub data Factoring {
   original_shares: List<Powers>,  // How the original dice share those powers out.
 }
 
+// The fewest rolls that can give the totals their chances.
+pub fn Factoring.weight(self) -> Int {
+  var weight = 1
+  for at, factor in @factors { weight *= factor.weight().pow(@powers[at]) }
+  weight
+}
+
 pub fn factor_totals(original: [Die]) -> Factoring {
   factors_by_die = original.map(die => factor_die(die))
   all_copies = factors_by_die.flat_map(copies => copies)

@@ -1,0 +1,76 @@
+// Shares all of the factors out among chosen blanks.
+import ./blanks { weight_left }
+import ./dice { Die }
+import ./factoring { Factoring, Powers }
+import ./patterns { Pattern }
+
+// Visits each way to give every blank a pattern, so that no factor is left over. `shapes` has each
+// blank's faces, in order. The dice that are visited count from 0.
+pub fn for_each_grouping<E>(
+  factoring: Factoring,
+  patterns: [Pattern],
+  shapes: [Int],
+  visit: fn([Die]) fails E,
+) {
+  require shapes.size >= 1 and shapes.is_sorted()
+
+  var positions = Map<Powers, Int>()
+  for at, pattern in patterns { positions[pattern.powers] = at }
+  var search = Search { patterns, positions, shapes }
+  _ = search.share(factoring.powers, factoring.weight(), visit)
+}
+
+type Search {
+  patterns: [Pattern],
+  positions: Map<Powers, Int>,
+  shapes: [Int],
+  chosen: List<Int> = [],  // The position of each blank's pattern, so far.
+  // For a blank and the factors left, a position from which on no pattern leads anywhere.
+  dead_ends: Map<(Int, Powers), Int> = Map(),
+}
+
+// Shares out the factors that are `left`, which have this weight. Returns whether there was any
+// way.
+fn Search.share<E>(edit self, left: Powers, weight: Int, visit: fn([Die]) fails E) -> Bool {
+  blank: Int = @chosen.size
+  faces = @shapes[blank]
+
+  // Blanks of one shape take patterns in order, so that swapping two doesn't make a new grouping.
+  first = if blank > 0 and @shapes[blank - 1] == faces { @chosen[blank - 1] } else { 0 }
+  if blank == @shapes.size - 1 {
+    last = @positions.get(left) else return false
+    if last < first or faces % weight != 0 { return false }
+    visit(@dice_from(@chosen + [last]))
+    return true
+  }
+
+  var found = false
+  end = @dead_ends.get((blank, left)) else @patterns.size
+  for at in first..end {
+    pattern = @patterns[at]
+    if faces % pattern.weight() != 0 or not is_within(pattern.powers, left) { continue }
+    other_weight = weight / pattern.weight()
+    if not can_carry(@shapes[blank + 1..], other_weight) { continue }
+
+    others = List.filled_by(left.size, factor => left[factor] - pattern.powers[factor])
+    @chosen.push(at)
+    if @share(others, other_weight, visit) { found = true }
+    @chosen.truncate(blank)
+  }
+
+  if not found { @dead_ends[(blank, left)] = min(first, end) }
+  found
+}
+
+fn Search.dice_from(self, chosen: [Int]) -> List<Die> {
+  List.filled_by(chosen.size, blank => @patterns[chosen[blank]].on_blank(@shapes[blank]))
+}
+
+fn is_within(part: Powers, whole: Powers) -> Bool {
+  every factor in 0..whole.size { part[factor] <= whole[factor] }
+}
+
+fn can_carry(shapes: [Int], take weight: Int) -> Bool {
+  for faces in shapes { weight = weight_left(weight, faces) }
+  weight == 1
+}
