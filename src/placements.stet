@@ -1,0 +1,46 @@
+// Shares out the totals' power of x: the number that each die counts from.
+import ./dice { Die, highest }
+
+// Visits each way to raise dice that count from 0, so that their lowest labels add up to
+// `lowest_total` and every label is from `floor` to `ceiling`. An even way comes first.
+pub fn for_each_placement<E>(
+  grouping: [Die],
+  lowest_total: Int,
+  floor: Int,
+  ceiling: Int,
+  visit: fn([Die]) fails E,
+) {
+  Search { dice: grouping.sorted(), floor, ceiling }.place([], lowest_total, visit)
+}
+
+type Search { dice: List<Die>, floor: Int, ceiling: Int }
+
+// The first dice count from `starts`, and the starts of the rest have to add up to `left`.
+fn Search.place<E>(self, starts: List<Int>, left: Int, visit: fn([Die]) fails E) {
+  if starts.size == @dice.size {
+    return visit(List.filled_by(starts.size, at => raised(@dice[at], starts[at])))
+  }
+
+  (least, most) = @next_starts(starts, left)
+  if least > most { return }
+  even = left.floor_div(@dice.size - starts.size).clamp(least, most)
+  for start in reverse least..=even { @place(starts + [start], left - start, visit) }
+  for start in even + 1..=most { @place(starts + [start], left - start, visit) }
+}
+
+// The range of starts for the next die that leave a way to place the others. Dice that are alike
+// take their starts in rising order, so that swapping two doesn't make a new placement.
+fn Search.next_starts(self, starts: [Int], left: Int) -> (Int, Int) {
+  at = starts.size
+  die = @dice[at]
+  alike = @dice[at..].count(other => other == die)
+  own_least = if at > 0 and @dice[at - 1] == die { starts[at - 1] } else { @floor }
+  most_for_later = @dice[at + 1..].sum(later => @ceiling - highest(later))
+  least_for_unlike = (@dice.size - at - alike) * @floor
+
+  least = max(own_least, left - most_for_later)
+  most = min(@ceiling - highest(die), (left - least_for_unlike).floor_div(alike))
+  (least, most)
+}
+
+fn raised(die: Die, start: Int) -> Die { die.map(label => label + start) }

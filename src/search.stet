@@ -1,0 +1,103 @@
+// The whole search: patterns, then blanks, then groupings, then placements.
+import ./blanks { for_each_choice }
+import ./dice { Die, highest_total, lowest_total }
+import ./factoring { Factoring, Powers }
+import ./groupings { for_each_grouping }
+import ./offers { Offers }
+import ./patterns { Pattern, find_patterns }
+import ./placements { for_each_placement }
+import ./request { Request }
+
+// A reason that no set can exist, however the factors are grouped.
+pub type Obstacle = too_few_blanks | min_too_high | max_too_low | wrong_shapes(weight: Int)
+
+// Ends a search early.
+type Enough {}
+
+pub fn find_obstacle(request: Request, factoring: Factoring) -> Obstacle? {
+  if request.blanks.values().sum() < request.count { return :too_few_blanks }
+  if request.count * request.min > lowest_total(request.original) { return :min_too_high }
+  if request.max is some(top) and request.count * top < highest_total(request.original) {
+    return :max_too_low
+  }
+
+  weight = factoring.weight()
+  for_each_choice(request.blanks, request.count, weight, _ => { fail Enough {} }) catch Enough(_) {
+    return none
+  }
+
+  :wrong_shapes(weight)
+}
+
+// Finds every set, or `wanted` of them if there are more. Each grouping is offered once before any
+// is offered again, since raising one die and lowering another makes a less unusual set.
+pub fn find_offers(request: Request, factoring: Factoring, wanted: Int) -> Offers {
+  require wanted >= 1
+  claim if succeeds { identical(result.request, request) }
+
+  var offers = Offers.new(request)
+  if find_obstacle(request, factoring) is not none { return offers }
+  for set in find_sets(request, factoring, wanted) { offers.propose(set) }
+  offers
+}
+
+// The original is among these sets, and doesn't count toward `wanted`.
+fn find_sets(request: Request, factoring: Factoring, wanted: Int) -> List<List<Die>> {
+  low = factoring.lowest_total
+  ceiling = request.max else (highest_total(request.original) - (request.count - 1) * request.min)
+
+  // Patterns that fill a blank without repeats, and are close to an original die, go first. They're
+  // the likeliest to leave factors that suit the other blanks.
+  var patterns = find_patterns(factoring, request.blanks.keys(), ceiling - request.min)
+  patterns.sort_by(pattern => (-pattern.weight(), strangeness(pattern, factoring)))
+
+  // Unsplit factors may have a part in common, so two groupings can still make the same dice.
+  var sets = Set.of([request.original.sorted()]), groupings = List<List<Die>>()
+  {
+    for_each_choice(request.blanks, request.count, factoring.weight(), shapes => {
+      for_each_grouping(factoring, patterns, shapes, grouping => {
+        groupings.push(grouping)
+        collect(edit sets, first_placement(grouping, low, request.min, ceiling), wanted)
+      })
+    })
+
+    for grouping in groupings {
+      for_each_placement(
+        grouping,
+        low,
+        request.min,
+        ceiling,
+        set => collect(edit sets, set, wanted),
+      )
+    }
+  } catch Enough(_) {}
+
+  sets.keys()
+}
+
+fn collect(edit sets: Set<List<Die>>, set: [Die], wanted: Int) {
+  sets.add(set.sorted())
+  if sets.size > wanted { fail Enough {} }
+}
+
+type Placed { set: List<Die> }
+
+fn first_placement(grouping: [Die], low: Int, floor: Int, ceiling: Int) -> List<Die> {
+  for_each_placement(grouping, low, floor, ceiling, set => { fail Placed { set } }) catch placed {
+    return placed.set
+  }
+
+  panic("with no obstacle, every grouping of narrow enough patterns can be placed")
+}
+
+// How many factors the pattern differs by from the nearest original die.
+fn strangeness(pattern: Pattern, factoring: Factoring) -> Int {
+  distances = factoring.original_shares.map(share => distance(share, pattern.powers))
+  distances.min() else panic("there's an original die")
+}
+
+fn distance(a: Powers, b: Powers) -> Int {
+  var total = 0
+  for at, power in a { total += (power - b[at]).abs() }
+  total
+}
