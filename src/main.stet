@@ -2,20 +2,31 @@
 import cli
 import io
 import system
-import ./dice { Die, TooLarge, roll_count }
+import ./dice { Die, TooLarge, lowest, roll_count }
 import ./factoring { factor_totals }
-import ./notation
+import ./notation { Label }
 import ./report
+import ./request { DiceCount, Request }
+import ./search { find_obstacle, find_offers }
 
 // Finds new face numbers for dice that roll exactly the same totals.
 data Options {
   dice: List<Text>,  // the original dice, such as d6, 2d6, 0..9, 1,2,2,3 or 4x-1,0,1
+  shapes: List<Text>,  // your blanks, such as d4,d6,1d12 (default: the original shapes)
+  count: DiceCount?,  // how many dice a new set has (default: as many as the original)
+  min: Label?,  // the lowest number allowed on a face (default: 1, or the original's if lower)
+  max: Label?,  // the highest number allowed on a face
+  limit: Limit = 20,  // print at most this many sets
 } where dice.size > 0, "name the original dice, as in: redice 2d6"
 
-Options is cli.Cli { dice as "DICE" }
+// The search looks for one more than this, to learn whether the list was cut short.
+type Limit = Int where 1 <= it < Int.max_value(), "has to be at least 1, and below 2^63 - 1"
+
+Options is cli.Cli { dice as "DICE", shapes as "--shapes SHAPES" }
 
 type BadRequest { message: Text }
 
+// Returns the dice in order, so the first has the lowest label.
 fn read_original(words: [Text]) -> List<Die> {
   var original = List<Die>()
   for word in words {
@@ -32,10 +43,54 @@ fn read_original(words: [Text]) -> List<Die> {
   original.sorted()
 }
 
-fn run(options: Options) -> u8 {
+// A shape with no quantity stands for as many blanks as a set can use.
+fn read_blanks(lists: [Text], count: DiceCount) -> Map<Int, Int> {
+  var blanks = Map<Int, Int>()
+  for list in lists {
+    for word in list.split(',') {
+      (quantity, faces) = notation.parse_shape(word.trim()) catch mistake {
+        fail BadRequest { message: "can't read the shape \"{word}\": {mistake.advice}" }
+      }
+
+      blanks.get_or_insert(faces, 0) += quantity else count
+    }
+  }
+
+  blanks
+}
+
+fn read_request(options: Options) -> Request {
   original = read_original(options.dice)
-  Console.print(report.describe_original(original))
-  Console.print(report.describe_factoring(original, factor_totals(original)))
+  count = options.count else DiceCount(original.size)
+  blanks = if options.shapes.is_empty() {
+    Map.of(original, die => (Int(die.size), Int(count)))
+  } else {
+    read_blanks(options.shapes, count)
+  }
+
+  floor = options.min else min(1, lowest(original[0]))
+  if options.max is some(top) and top < floor {
+    fail BadRequest { message: "--max is below --min, which is {floor}" }
+  }
+
+  Request { original, blanks, count, min: floor, max: options.max }
+}
+
+fn run(options: Options) -> u8 {
+  request = read_request(options)
+  factoring = factor_totals(request.original)
+  Console.print(report.describe_original(request.original))
+  Console.print(report.describe_factoring(request.original, factoring))
+  Console.print(report.describe_request(request))
+  _ = Stdout.flush()  // The search may take a while.
+
+  offers = find_offers(request, factoring, wanted: options.limit + 1)
+  if offers.sets.is_empty() {
+    Console.print(report.explain_no_sets(request, find_obstacle(request, factoring)))
+    return 1
+  }
+
+  Console.print(report.describe_offers(offers, options.limit))
   0
 }
 

@@ -32,3 +32,59 @@ test "shows the factors, and discloses each that's left unsplit" with scenarios 
     expect unsplit.contains("  U1 = 2 + x\n  U2 = 1 + x + x^3\nLeft unsplit: U1, U2.")
   })
 }
+
+// The exit code and the report's last line.
+fn verdict(arguments: Str) -> (Int, Text) {
+  outcome = run_command(arguments)
+  (outcome.exit_code, outcome.stdout.lines().last() else "")
+}
+
+test "the options choose the blanks, the number of dice and the limits" with scenarios {
+  with_tool(() => {
+    for (arguments, sets) in [
+      ("2d6", "1 new set"),
+      ("2d6 --max 8", "1 new set"),
+      ("2d6 --min 0", "4 new sets"),
+      ("2x0..5", "1 new set"),
+      ("2d6 --shapes d4,d9", "3 new sets"),
+      ("2d6 --shapes 1d6 --shapes 1d6", "1 new set"),
+      ("2d6 --shapes d36 --count 1", "1 new set"),
+      ("2d8 --limit 3", "3 new sets"),
+    ] {
+      expect verdict(arguments)
+        == (0, "Found {sets}, with exactly the original chance of every total.")
+    }
+  })
+}
+
+test "says when the list is cut short" with scenarios {
+  with_tool(() => {
+    printed = run_command("2d8 --limit 2").stdout
+    expect printed.count("\nSet ") == 2
+    expect printed.ends_with("Stopped at 2 sets. There are more: raise --limit to see them.\n")
+  })
+}
+
+test "says why there's no set" with scenarios {
+  with_tool(() => {
+    for (arguments, reason) in [
+      ("2d6 --shapes 1d6", "there aren't enough blanks for 2 dice"),
+      ("2d6 --count 3", "3 dice can't total as little as 2"),
+      ("2d6 --max 5", "2 dice can't total as much as 12"),
+      ("2d6 --shapes d8,d20", "multiply to a multiple of 36"),
+      ("2d6 --max 7", "Found no new set"),
+    ] {
+      (code, last_line) = verdict(arguments)
+      expect code == 1 and last_line.contains(reason)
+    }
+  })
+}
+
+test "refuses options that make no sense" with scenarios {
+  with_tool(() => {
+    expect run_command("2d6 --max 0") == refusal("--max is below --min, which is 1")
+    for options in ["--shapes 6", "--shapes d6,", "--count 0", "--limit 0", "--min 1000001"] {
+      expect run_command("2d6 {options}").exit_code == 2
+    }
+  })
+}

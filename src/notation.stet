@@ -10,6 +10,7 @@ pub type Quantity = Int where 1 <= it <= largest_number
 
 pub table Mistake | advice: Str {
   not_dice        | "write dice as d6, 2d6, 0..9, 1,2,2,3 or 4x-1,0,1"
+  not_a_shape     | "write a shape as d12, or as 2d12 if there are only two"
   too_few_faces   | "a die needs at least 2 faces"
   bad_quantity    | "the number of dice has to be at least 1"
   out_of_range    | "numbers have to be between -1,000,000 and 1,000,000"
@@ -27,6 +28,15 @@ pub fn parse_dice(text: Str) -> (Quantity, Die) {
   }
 
   (1, parse_faces(text))
+}
+
+// Reads `d12` or `2d12` as how many blanks there are, if it says, and their number of faces.
+pub fn parse_shape(text: Str) -> (Quantity?, Int) {
+  (quantity, some(digits)) = text.cut('d') else fail Mistake.not_a_shape
+  faces = parse_number(digits) catch :not_dice { fail Mistake.not_a_shape }
+  if faces < 2 { fail Mistake.too_few_faces }
+  if quantity.is_empty() { return (none, faces) }
+  (parse_quantity(quantity) catch :not_dice { fail Mistake.not_a_shape }, faces)
 }
 
 fn parse_faces(text: Str) -> Die {

@@ -18,3 +18,10 @@ test "faces read back in order, however they were written" (a: Label, b: Label, 
   labels = (rest + [a, b]).map(label => Int(label))
   expect parse_dice(labels.map(label => "{label}").join(",")).1 == labels.sorted()
 }
+
+test "reads a shape, with or without a quantity" {
+  expect parse_shape("d12") == (none, 12)
+  expect parse_shape("2d4") == (2, 4)
+  expect parse_shape(each("", "6", "dx", "twod6")) fails :not_a_shape
+  expect parse_shape("d1") fails :too_few_faces
+}

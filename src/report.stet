@@ -1,7 +1,10 @@
 // The text that a member reads.
 import ./dice { Die, highest_total, lowest_total, roll_count }
 import ./factoring { Factoring }
+import ./offers { Offers }
 import ./polynomial { formula }
+import ./request { Request }
+import ./search { Obstacle }
 import ./totals { count_totals }
 
 pub fn describe_original(original: [Die]) -> Text {
@@ -40,9 +43,53 @@ fn disclose(unsplit: [Text]) -> Text {
     + "so any set that needs a part of one is missed.\n"
 }
 
+pub fn describe_request(request: Request) -> Text {
+  shapes = request.blanks.keys().sorted().map(faces => {
+    available = request.blanks[faces]
+    if available < request.count { "{available}d{faces}" } else { "d{faces}" }
+  })
+
+  upper = if request.max is some(top) { "to {top}" } else { "up" }
+  "New sets of {dice_in_set(request)} from {shapes.join(", ")}, numbered from {request.min} {upper}:\n"
+}
+
+fn dice_in_set(request: Request) -> Text { request.count.with_noun("die", "dice") }
+
+pub fn describe_offers(offers: Offers, limit: Int) -> Text {
+  var text = "", shown = 0
+  for set in offers.sets {
+    if shown == limit {
+      return text
+        + "Stopped at {shown.with_noun("set")}. There are more: raise --limit to see them."
+    }
+
+    shown += 1
+    text.add("Set {shown}\n{describe_dice(set)}\n")
+  }
+
+  text + "Found {shown.with_noun("new set")}, with exactly the original chance of every total."
+}
+
+pub fn explain_no_sets(request: Request, obstacle: Obstacle?) -> Text {
+  dice = dice_in_set(request)
+  known =
+    obstacle else return "Found no new set. Try other --shapes, another --count or wider limits."
+  "No set exists: " + match known {
+    :too_few_blanks =>
+      "there aren't enough blanks for {dice}. Try more --shapes or a lower --count."
+    :min_too_high =>
+      "{dice} can't total as little as {lowest_total(request.original)}. Try a lower --min."
+    :max_too_low =>
+      "{dice} can't total as much as {highest_total(request.original)}. Try a higher --max."
+    :wrong_shapes(weight) =>
+      "the numbers of faces have to multiply to a multiple of {weight}. Try other --shapes."
+  }
+}
+
 fn describe_dice(dice: [Die]) -> Text {
   var text = ""
-  for alike in dice.chunks_by(die => die[..]) {
+  by_shape = dice.sorted_by(die => die.size)
+  for alike in by_shape.chunks_by(die => die[..]) {
     die = alike[0]
     shape = if alike.size == 1 { "d{die.size}" } else { "{alike.size}d{die.size}" }
     labels = die.map(label => "{label}").join(" ")
