@@ -88,3 +88,37 @@ test "refuses options that make no sense" with scenarios {
     }
   })
 }
+
+test "the whole report for two cubes" with scenarios {
+  expected = """
+    Original: totals 2 to 12, in 36 rolls
+      2d6   1 2 3 4 5 6
+
+    Totals = x^2 + 2x^3 + 3x^4 + 4x^5 + 5x^6 + 6x^7 + 5x^8 + 4x^9 + 3x^10 + 2x^11 + x^12
+           = x^2 * C2^2 * C3^2 * C6^2
+      C2 = 1 + x
+      C3 = 1 + x + x^2
+      C6 = 1 - x + x^2
+    Every factor is cyclotomic, and none is left unsplit.
+
+    New sets of 2 dice from d6, numbered from 1 up:
+
+    Set 1
+      d6    1 2 2 3 3 4
+      d6    1 3 4 5 6 8
+        doubles         1/9 (11.1%), down from 1/6 (16.7%)
+        at least one 1  11/36 (30.6%), as before
+
+    Found 1 new set, with exactly the original chance of every total.
+    """
+
+  with_tool(() => {
+    expect run_command("2d6") == CommandResult { stdout: "{expected}\n" }
+  })
+}
+
+test "three dice also show how often all are alike" with scenarios {
+  with_tool(() => {
+    expect run_command("3d6").stdout.contains("all alike       1/54 (1.9%), down from 1/36 (2.8%)")
+  })
+}

@@ -1,5 +1,6 @@
 // The text that a member reads.
 import ./dice { Die, highest_total, lowest_total, roll_count }
+import ./effects { Chance, Effect }
 import ./factoring { Factoring }
 import ./offers { Offers }
 import ./polynomial { formula }
@@ -56,6 +57,11 @@ pub fn describe_request(request: Request) -> Text {
 fn dice_in_set(request: Request) -> Text { request.count.with_noun("die", "dice") }
 
 pub fn describe_offers(offers: Offers, limit: Int) -> Text {
+  original = offers.request.original
+  most_dice = max(Int(original.size), offers.request.count)
+  effects = Effect.all.filter(effect => effect.fewest_dice <= most_dice)
+  before = effects.map(effect => (effect, effect.chance(original)))
+
   var text = "", shown = 0
   for set in offers.sets {
     if shown == limit {
@@ -64,7 +70,7 @@ pub fn describe_offers(offers: Offers, limit: Int) -> Text {
     }
 
     shown += 1
-    text.add("Set {shown}\n{describe_dice(set)}\n")
+    text.add("Set {shown}\n{describe_dice(set)}{describe_effects(set, before)}\n")
   }
 
   text + "Found {shown.with_noun("new set")}, with exactly the original chance of every total."
@@ -97,4 +103,33 @@ fn describe_dice(dice: [Die]) -> Text {
   }
 
   text
+}
+
+fn describe_effects(set: [Die], before: [(Effect, Chance)]) -> Text {
+  var text = ""
+  for (effect, was) in before {
+    text.add("    {effect.title.pad_end(15)} {describe_change(was, effect.chance(set))}\n")
+  }
+
+  text
+}
+
+fn describe_change(was: Chance, now: Chance) -> Text {
+  if now == was { return "{describe_chance(now)}, as before" }
+  direction = if i128(now.ways) * was.rolls > i128(was.ways) * now.rolls { "up" } else { "down" }
+  "{describe_chance(now)}, {direction} from {describe_chance(was)}"
+}
+
+// The percentage is rounded, but never to 0 or 100, which would promise too much.
+fn describe_chance(chance: Chance) -> Text {
+  if chance.ways == 0 { return "never" }
+  if chance.ways == chance.rolls { return "always" }
+  tenths = chance.ways.mul_div(1000, chance.rolls, :half_even) else panic("a chance is at most 1")
+  percent = match tenths {
+    0 => "under 0.1"
+    1000 => "over 99.9"
+    else => "{tenths / 10}.{tenths % 10}"
+  }
+
+  "{chance.ways}/{chance.rolls} ({percent}%)"
 }

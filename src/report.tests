@@ -1,0 +1,9 @@
+fn change(was: (Int, Int), now: (Int, Int)) -> Text {
+  describe_change(Chance { ways: was.0, rolls: was.1 }, Chance { ways: now.0, rolls: now.1 })
+}
+
+test "says which way a chance moved, and never rounds one to a certainty" {
+  expect change((1, 6), (1, 6)) == "1/6 (16.7%), as before"
+  expect change((0, 1), (1, 7776)) == "1/7776 (under 0.1%), up from never"
+  expect change((1, 1), (7775, 7776)) == "7775/7776 (over 99.9%), down from always"
+}
