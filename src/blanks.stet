@@ -38,7 +38,7 @@ fn Search.choose<E>(
 
   var found = false
   for used in 0..=min(count, @blanks[largest]) {
-    if @choose(shapes[..shapes.size - 1], chosen, count - used, weight, visit) { found = true }
+    if @choose(shapes[..shapes.size - 1], copy chosen, count - used, weight, visit) { found = true }
     chosen.insert(0, largest)
     weight = weight_left(weight, largest)
   }

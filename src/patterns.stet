@@ -17,11 +17,28 @@ pub fn Pattern.on_blank(self, faces: Int) -> Die {
 
 // Every pattern that fits a blank of one of these shapes, with its labels at most `width` apart.
 pub fn find_patterns(factoring: Factoring, shapes: [Int], width: Int) -> List<Pattern> {
-  powers = List.filled(factoring.factors.size, 0)
-  var search = Search { factoring, shapes, width, powers }
-  search.extend(0, [1], 1)
+  strides = factoring.factors.map(factor => stride_of(factor.polynomial))
+  order = List.filled_by(strides.size, at => Int(at)).sorted_by(at => strides[at])
+  var steps = List<Step>(), common_stride = 0
+  for at in reverse order {
+    common_stride = common_stride.gcd(strides[at])
+    steps.insert(0, Step { factor: at, stride: common_stride })
+  }
+
+  var search = Search { factoring, shapes, width, powers: List.filled(steps.size, 0) }
+  search.extend(steps, [1], 1)
   take search.found
 }
+
+// The largest n for which this is a polynomial in x^n.
+fn stride_of(polynomial: Polynomial) -> Int {
+  var common = 0
+  for term in terms(polynomial) { common = common.gcd(term.power) }
+  common
+}
+
+// A step decides one factor's power. That factor and all later ones are polynomials in x^stride.
+data Step { factor: Int, stride: Int }
 
 type Search {
   factoring: read Factoring,
@@ -31,13 +48,13 @@ type Search {
   found: List<Pattern> = [],
 }
 
-// `product` is made of the factors before `at`. A negative coefficient doesn't rule it out, since a
-// later factor may cancel that. But its weight and its degree can only grow.
-fn Search.extend(edit self, at: Int, take product: Polynomial, take weight: Int) {
-  if at == @powers.size { return @keep_if_die(product) }
-
-  factor = @factoring.factors[at]
-  for power in 0..=@factoring.powers[at] {
+// `product` is made of the earlier steps' factors. A negative coefficient doesn't rule it out,
+// since a later factor may cancel that. But its weight and its degree can only grow.
+fn Search.extend(edit self, steps: [Step], take product: Polynomial, take weight: Int) {
+  step = steps.first() else return @keep_if_die(product)
+  factor = @factoring.factors[step.factor]
+  if not may_become_die(product, step.stride) { return }
+  for power in 0..=@factoring.powers[step.factor] {
     if power > 0 {
       weight *= factor.weight()
       if not @shapes.any(faces => faces % weight == 0) { return }
@@ -45,9 +62,28 @@ fn Search.extend(edit self, at: Int, take product: Polynomial, take weight: Int)
       product = multiply(product, factor.polynomial)
     }
 
-    @powers[at] = power
-    @extend(at + 1, product, weight)
+    @powers[step.factor] = power
+    @extend(steps[1..], copy product, weight)
   }
+}
+
+// Call every nth coefficient a strand. A polynomial in x^n multiplies each strand by itself. A
+// factor's first term, last term and sum are all positive, so it can't change the sign of a
+// strand's, and in a die those are positive unless the strand is empty.
+fn may_become_die(product: Polynomial, stride: Int) -> Bool {
+  for strand in 0..min(stride, product.size) {
+    var first = 0, last = 0, sum: i128 = 0
+    for power in strand..product.size by stride {
+      if product[power] == 0 { continue }
+      last = product[power]
+      if first == 0 { first = last }
+      sum += last
+    }
+
+    if first != 0 and (first < 0 or last < 0 or sum <= 0) { return false }
+  }
+
+  true
 }
 
 fn Search.keep_if_die(edit self, product: Polynomial) {

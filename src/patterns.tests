@@ -19,3 +19,20 @@ test "a pattern may be exactly as wide as the limit" {
 test "a larger blank repeats every label alike" {
   expect Pattern { powers: [2], labels: [0, 1, 1, 2] }.on_blank(8) == [0, 0, 1, 1, 1, 1, 2, 2]
 }
+
+test "pruning loses no pattern" {
+  (original, faces) =
+    each(("3d12", 24), ("2d24", 48), ("2d36", 36), ("d60", 60), ("d12 0,0,2 0,2,6", 36))
+  factoring = factor_totals(dice_of(original))
+  var products: List<Polynomial> = [[1]]
+  for at, factor in factoring.factors {
+    var latest = copy products
+    for _ in 0..factoring.powers[at] {
+      latest = latest.map(product => multiply(product, factor.polynomial))
+      products.extend(latest)
+    }
+  }
+
+  expect find_patterns(factoring, [faces], width: 1000).size
+    == products.count(product => product.all(count => count >= 0) and faces % product.sum() == 0)
+}

@@ -16,7 +16,7 @@ pub fn for_each_placement<E>(
 type Search { dice: List<Die>, floor: Int, ceiling: Int }
 
 // The first dice count from `starts`, and the starts of the rest have to add up to `left`.
-fn Search.place<E>(self, starts: List<Int>, left: Int, visit: fn([Die]) fails E) {
+fn Search.place<E>(self, starts: [Int], left: Int, visit: fn([Die]) fails E) {
   if starts.size == @dice.size {
     return visit(List.filled_by(starts.size, at => raised(@dice[at], starts[at])))
   }
@@ -24,8 +24,8 @@ fn Search.place<E>(self, starts: List<Int>, left: Int, visit: fn([Die]) fails E)
   (least, most) = @next_starts(starts, left)
   if least > most { return }
   even = left.floor_div(@dice.size - starts.size).clamp(least, most)
-  for start in reverse least..=even { @place(starts + [start], left - start, visit) }
-  for start in even + 1..=most { @place(starts + [start], left - start, visit) }
+  for start in reverse least..=even { @place((copy starts) + [start], left - start, visit) }
+  for start in even + 1..=most { @place((copy starts) + [start], left - start, visit) }
 }
 
 // The range of starts for the next die that leave a way to place the others. Dice that are alike
