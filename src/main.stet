@@ -99,7 +99,10 @@ fn main() -> u8 {
   run(options) catch e {
     match e {
       BadRequest(bad) => io.report(2, "redice: {system.unquoted_line(bad.message)}")
-      TooLarge(_) => io.report(2, "redice: these dice need counts too large for 64 bits")
+      TooLarge(_) => io.report(
+        2,
+        "redice: these dice need counts too large for 64 bits. Try fewer or smaller dice",
+      )
     }
   }
 }

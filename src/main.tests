@@ -1,5 +1,6 @@
 // These tests run the real main on a simulated machine.
 import server/scenarios { CommandResult, run_command }
+import ./helpers { dice_of, rolls_alike }
 
 fn with_tool(scene: fn()) { scenarios.run(main, autostart: false, scene) }
 
@@ -17,7 +18,8 @@ test "shows the original dice, with those that are alike on one line" with scena
 test "refuses dice that it can't read or count" with scenarios {
   with_tool(() => {
     expect run_command("d6 d1") == refusal("can't read \"d1\": a die needs at least 2 faces")
-    expect run_command("25d6") == refusal("these dice need counts too large for 64 bits")
+    expect run_command("25d6")
+      == refusal("these dice need counts too large for 64 bits. Try fewer or smaller dice")
     expect run_command("").exit_code == 2
   })
 }
@@ -120,5 +122,31 @@ test "the whole report for two cubes" with scenarios {
 test "three dice also show how often all are alike" with scenarios {
   with_tool(() => {
     expect run_command("3d6").stdout.contains("all alike       1/54 (1.9%), down from 1/36 (2.8%)")
+  })
+}
+
+// Reads a printed set as a member would, from lines such as "  2d4   1 2 2 3".
+fn printed_dice(paragraph: Str) -> List<Die> {
+  var set = List<Die>()
+  for line in paragraph.lines() {
+    if not line.starts_with("  ") or line.starts_with("    ") { continue }
+    words = line.words().list()
+    for blank in dice_of(words[0]) {
+      die = dice_of(words[1..].join(","))[0]
+      expect die.size == blank.size
+      set.push(die)
+    }
+  }
+
+  set
+}
+
+test "the dice as printed roll the original totals" with scenarios {
+  with_tool(() => {
+    (original, count) = each(("4d4", 10), ("d4 d6", 10), ("3x-1,0,1", 8), ("1,1,2 d8", 10))
+    printed = run_command("{original} --shapes d3,d4,1d6,d8 --min -2 --limit 10").stdout
+    sets = printed.split_text("\n\n").filter(paragraph => paragraph.starts_with("Set "))
+    expect sets.size == count
+    for set in sets { expect rolls_alike(printed_dice(set), dice_of(original)) }
   })
 }

@@ -20,6 +20,23 @@ expect_text() {
 
 expect_exit 0 "$PROGRAM" 2d6
 expect_text out 'totals 2 to 12'
+expect_text out '1 3 4 5 6 8'
+
+expect_exit 1 "$PROGRAM" 2d6 --max 7
+expect_text out 'Found no new set'
+
+# The most cubes whose rolls can be counted. Any 1 to 12 pairs of them can be Sicherman's.
+expect_exit 0 "$PROGRAM" 24d6
+expect_text out 'Found 12 new sets'
+
+for dice in 62d2 14d20 9d100 2d120; do
+  expect_exit 0 "$PROGRAM" "$dice" --min -1000000
+  expect_text out 'Stopped at 20 sets'
+done
+
+# The widest die, with the most factors to try.
+expect_exit 1 "$PROGRAM" -1000000,0,1,1000000
+expect_text out 'Left unsplit: U1'
 
 expect_exit 2 "$PROGRAM" 1000000d1000000
 expect_text err 'too large'
