@@ -14,3 +14,13 @@
 5. I'm told about every factor that was left unsplit.
 6. Unless I'm told that a factor was left unsplit or that the list was cut short, no set is missing.
 7. The chances that I'm shown for doubles and other side effects are exact.
+
+## Other rules that a user would notice
+- The original set is never offered, and needn't fit the blanks or the limits.
+- "Doubles" means that at least two dice show the same number. It's shown if either set has two dice or more, and "all alike" if either has three or more. One die alone never rolls either.
+- Each grouping of the factors is listed once, smaller blanks first, before the sets that only raise one of its dice and lower another.
+- A die with the same number on every face is a valid die.
+- A die has at least two faces.
+- A shape that's named twice has its quantities added.
+- Each original die is factored by itself, so each leaves at most one unsplit factor. Any factor that isn't cyclotomic is disclosed as unsplit, even if it couldn't be split.
+- If a set that the search reaches has too many rolls for 64 bits, the whole request is refused.
