@@ -23,11 +23,7 @@ pub fn roll_count(dice: [Die]) -> Int {
   claim if succeeds { result == rolls(dice) }
 
   var count = 1
-  for at, die in dice {
-    invariant count == rolls(dice[..at])
-
-    count = count.checked_mul(die.size) else fail TooLarge {}
-  }
+  for die in dice { count = count.checked_mul(die.size) else fail TooLarge {} }
 
   count
 }

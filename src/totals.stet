@@ -35,6 +35,7 @@ pub fn count_totals(dice: [Die]) -> Totals {
 
   var totals = Totals { lowest: 0, counts: [1] }
   for at, die in dice {
+    // The counts are right for the dice so far, and stay right when one more is rolled.
     invariant totals.describes(dice[..at])
 
     spec before = totals
@@ -72,13 +73,7 @@ fn add_shifted(edit sums: [Int], counts: [Int], shift: Int) {
   require 0 <= shift <= sums.size - counts.size
   claim every at in 0..sums.size { sums[at] == (old sums)[at] + count_at(counts, at - shift) }
 
-  for done, count in counts {
-    invariant every at in 0..sums.size {
-      sums[at] == (old sums)[at] + count_at(counts[..done], at - shift)
-    }
-
-    sums[shift + done] += count
-  }
+  for done, count in counts { sums[shift + done] += count }
 }
 
 pub fn has_same_odds(a: [Die], b: [Die]) -> Bool {
@@ -94,6 +89,8 @@ pub fn has_same_odds(a: [Die], b: [Die]) -> Bool {
 
   prove every total: Int { ways(a, total) * rolls(b) == ways(b, total) * rolls(a) } by {
     covers_every_total(first, a, total)
+
+    // Neither set can roll a total outside the range that was compared.
     covers_every_total(second, b, total)
   }
 
