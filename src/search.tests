@@ -1,5 +1,6 @@
 import ./factoring { factor_totals }
 import ./helpers { SmallDie, dice_of, rolls_alike }
+import ./model { every_new_set, rising_lists }
 
 fn request_for(original: Str, blanks: [(Int, Int)], count: Int, min: Int, max: Int?) -> Request {
   Request { original: dice_of(original), blanks: Map.of_pairs(blanks), count, min, max }
@@ -9,7 +10,7 @@ fn offered(request: Request, wanted: Int = 100_000) -> List<List<Die>> {
   find_offers(request, factor_totals(request.original), wanted).sets.keys()
 }
 
-// The model, which knows nothing of polynomials: it tries every number on every face.
+// Tries every number on every face. This only suits tiny dice, but it checks the model too.
 fn by_brute_force(request: Request) -> List<List<Die>> {
   top = request.max else panic("the model needs a highest number")
   var all_dice = List<Die>()
@@ -30,16 +31,6 @@ fn by_brute_force(request: Request) -> List<List<Die>> {
   found.sorted()
 }
 
-fn rising_lists(size: Int, low: Int, high: Int) -> List<List<Int>> {
-  if size == 0 { return [[]] }
-  var lists = List<List<Int>>()
-  for shorter in rising_lists(size - 1, low, high) {
-    for next in (shorter.last() else low)..=high { lists.push(shorter + [next]) }
-  }
-
-  lists
-}
-
 test "offers exactly the sets that brute force finds" {
   request = each(
     request_for("2d4", [(2, 1), (4, 2)], count: 2, min: 0, max: 5),
@@ -56,6 +47,29 @@ test "offers exactly the sets that brute force finds" {
   expected = by_brute_force(request)
   expect not expected.is_empty()
   expect offered(request).sorted() == expected
+  expect every_new_set(request) == expected
+}
+
+test "offers exactly the model's sets for the usual games" {
+  set_time_limit(120s)
+  polyhedra = [(4, 4), (6, 4), (8, 4), (10, 4), (12, 4), (20, 4)]
+  request = each(
+    request_for("2d6", polyhedra, count: 2, min: 0, max: none),
+    request_for("2d10", polyhedra, count: 2, min: 1, max: none),
+    request_for("2d12", [(6, 1), (8, 1), (12, 2), (18, 1), (24, 1)], count: 2, min: 1, max: none),
+    request_for("2d20", [(20, 2)], count: 2, min: 1, max: none),
+    request_for("3d6", [(4, 1), (6, 3), (9, 1), (12, 1)], count: 3, min: 1, max: none),
+    request_for("3d8", [(8, 3)], count: 3, min: 1, max: 12),
+    request_for("4d6", [(6, 4)], count: 4, min: 1, max: none),
+    request_for("5d4", [(2, 1), (4, 5), (8, 1)], count: 5, min: 1, max: 6),
+    request_for("4x-1,-1,0,0,1,1", [(3, 3), (6, 1), (9, 2)], count: 3, min: -2, max: none),
+    request_for("d4 d6 d8", [(2, 2), (3, 1), (4, 2), (6, 1)], count: 4, min: 0, max: 7),
+    request_for("d100", [(4, 1), (5, 2), (10, 2), (20, 1)], count: 2, min: 0, max: none),
+  )
+
+  expected = every_new_set(request)
+  expect not expected.is_empty()
+  expect offered(request).sorted() == expected
 }
 
 type Floor = Int where -3 <= it <= 2
@@ -65,6 +79,7 @@ test "a set is missed only if a factor was left unsplit" (a: SmallDie, b: SmallD
   blanks = Map.of_pairs([(2, 2), (3, 1)])
   request = Request { original, blanks, count: 2, min, max: min + 4 }
   (found, expected) = (offered(request), by_brute_force(request))
+  expect every_new_set(request) == expected
   expect found.all(set => expected.has(set))
   expect found.size == expected.size or has_unsplit_factor(original)
 }
