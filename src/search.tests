@@ -1,6 +1,8 @@
+import ./draws { draw }
 import ./factoring { factor_totals }
 import ./helpers { SmallDie, dice_of, rolls_alike }
 import ./model { every_new_set, rising_lists }
+import ./polynomial { Polynomial, multiply }
 
 fn request_for(original: Str, blanks: [(Int, Int)], count: Int, min: Int, max: Int?) -> Request {
   Request { original: dice_of(original), blanks: Map.of_pairs(blanks), count, min, max }
@@ -74,24 +76,66 @@ test "offers exactly the model's sets for the usual games" {
 
 type Floor = Int where -3 <= it <= 2
 
-test "a set is missed only if a factor was left unsplit" (a: SmallDie, b: SmallDie, min: Floor) {
+test "tiny dice get brute force's sets, if unsplit factors stay whole" (
+  a: SmallDie,
+  b: SmallDie,
+  min: Floor,
+) {
   original: List<Die> = [a.with_at_most(3), b.with_at_most(2)]
   blanks = Map.of_pairs([(2, 2), (3, 1)])
   request = Request { original, blanks, count: 2, min, max: min + 4 }
-  (found, expected) = (offered(request), by_brute_force(request))
+  expected = by_brute_force(request)
   expect every_new_set(request) == expected
-  expect found.all(set => expected.has(set))
-  expect found.size == expected.size or has_unsplit_factor(original)
+  expect offered(request).sorted() == expected.filter(set => keeps_unsplit_whole(set, original))
 }
 
-fn has_unsplit_factor(original: [Die]) -> Bool {
-  factor_totals(original).factors.any(factor => factor.kind is :unsplit)
+test "a drawn request gets the model's sets, if unsplit factors stay whole" (seed: Int) {
+  set_time_limit(120s)
+  request = draw(seed).request
+  expect offered(request).sorted()
+    == every_new_set(request).filter(set => keeps_unsplit_whole(set, request.original))
+}
+
+test "many drawn requests have sets, of each kind that the search treats differently" {
+  set_time_limit(120s)
+  requests = List
+    .filled_by(400, seed => draw(seed).request)
+    .filter(request => not offered(request).is_empty())
+  for count in 1..=5 { expect requests.any(request => request.count == count) }
+  expect requests.count(request => request.count >= 3) >= 20
+  expect requests.count(request => request.count != request.original.size) >= 20
+  expect requests.count(request => request.blanks.count((_, n) => n < request.count) >= 2) >= 20
+  expect requests.count(request => request.max is none) >= 20
+  expect requests.count(request => request.max is not none) >= 20
+  expect requests.count(request => request.original.any(die => unsplit_part(die) != [1])) >= 20
+}
+
+// What's left of the die when its cyclotomic factors are divided out.
+fn unsplit_part(die: Die) -> Polynomial {
+  factors = factor_totals([die]).factors
+  factors.first_where(factor => factor.kind is :unsplit)?.polynomial else [1]
+}
+
+// Whether each original die's unsplit factor can have gone whole to one die of the set. That's true
+// of every set if there are none.
+fn keeps_unsplit_whole(set: [Die], original: [Die]) -> Bool {
+  parts = original.map(die => unsplit_part(die)).filter(part => part != [1])
+  var shares: List<List<Polynomial>> = [set.map(_ => [1])]
+  for part in parts {
+    shares = shares.flat_map(share => List.filled_by(set.size, at => {
+      var larger = copy share
+      larger[at] = multiply(share[at], part)
+      larger
+    }))
+  }
+
+  parts.is_empty() or shares.has(set.map(die => unsplit_part(die)))
 }
 
 test "a set that needs a part of an unsplit factor is missed" {
   request = request_for("2,2,3,3,3,3,3,4,4", [(3, 2)], count: 2, min: 1, max: 2)
   expect by_brute_force(request) == [dice_of("1,1,2 1,2,2")]
-  expect offered(request).is_empty() and has_unsplit_factor(request.original)
+  expect offered(request).is_empty() and unsplit_part(request.original[0]) == [2, 5, 2]
 }
 
 test "unsplit factors with a part in common don't make a set appear twice" {
