@@ -35,7 +35,7 @@ pub fn every_roll(set: [Die]) -> List<List<Int>> {
 pub fn rolls_alike(a: [Die], b: [Die]) -> Bool {
   first = every_roll(a).map(roll => roll.sum())
   second = every_roll(b).map(roll => roll.sum())
-  (first + second).all(total => {
+  Set.of(first + second).all(total => {
     first.count(sum => sum == total) * second.size == second.count(sum => sum == total) * first.size
   })
 }

@@ -1,6 +1,9 @@
 // These tests run the real main on a simulated machine.
 import server/scenarios { CommandResult, run_command }
-import ./helpers { dice_of, rolls_alike }
+import ./draws { draw }
+import ./helpers { dice_of, every_roll, rolls_alike }
+import ./model { every_new_set }
+import ./printout { Printout, read_printout }
 
 fn with_tool(scene: fn()) { scenarios.run(main, autostart: false, scene) }
 
@@ -125,28 +128,80 @@ test "three dice also show how often all are alike" with scenarios {
   })
 }
 
-// Reads a printed set as a member would, from lines such as "  2d4   1 2 2 3".
-fn printed_dice(paragraph: Str) -> List<Die> {
-  var set = List<Die>()
-  for line in paragraph.lines() {
-    if not line.starts_with("  ") or line.starts_with("    ") { continue }
-    words = line.words().list()
-    for blank in dice_of(words[0]) {
-      die = dice_of(words[1..].join(","))[0]
-      expect die.size == blank.size
-      set.push(die)
-    }
-  }
-
-  set
+// Runs the command, and checks that its exit code says whether it printed a set.
+fn printout_of(arguments: Str) -> Printout {
+  outcome = run_command(arguments)
+  printout = read_printout(outcome.stdout)
+  expect (outcome.exit_code, outcome.stderr) == (if printout.sets.is_empty() { 1 } else { 0 }, "")
+  printout
 }
 
 test "the dice as printed roll the original totals" with scenarios {
   with_tool(() => {
     (original, count) = each(("4d4", 10), ("d4 d6", 10), ("3x-1,0,1", 8), ("1,1,2 d8", 10))
-    printed = run_command("{original} --shapes d3,d4,1d6,d8 --min -2 --limit 10").stdout
-    sets = printed.split_text("\n\n").filter(paragraph => paragraph.starts_with("Set "))
+    sets = printout_of("{original} --shapes d3,d4,1d6,d8 --min -2 --limit 10").sets
     expect sets.size == count
-    for set in sets { expect rolls_alike(printed_dice(set), dice_of(original)) }
+    for set in sets { expect rolls_alike(set.dice, dice_of(original)) }
+  })
+}
+
+test "a drawn request is shown as it was meant" (seed: Int) with scenarios {
+  drawn = draw(seed)
+  request = drawn.request
+  totals = every_roll(request.original).map(roll => roll.sum()).sorted()
+  dice = if request.count == 1 { "1 die" } else { "{request.count} dice" }
+  shapes = request.blanks.keys().sorted().map(faces => {
+    if request.blanks[faces] >= request.count {
+      "d{faces}"
+    } else {
+      "{request.blanks[faces]}d{faces}"
+    }
+  })
+
+  upper = request.max.map(top => "to {top}") else "up"
+  with_tool(() => {
+    printout = printout_of(drawn.arguments)
+    expect printout.original == request.original
+    expect printout.heading
+      == "Original: totals {totals[0]} to {totals[totals.size - 1]}, in {totals.size} rolls"
+    expect printout.request
+      == "New sets of {dice} from {shapes.join(", ")}, numbered from {request.min} {upper}:"
+  })
+}
+
+test "every printed set is right and new, and none is missing unless a factor is unsplit" (
+  seed: Int,
+) with scenarios {
+  set_time_limit(120s)
+  drawn = draw(seed)
+  allowed = Set.of(every_new_set(drawn.request))
+  with_tool(() => {
+    printout = printout_of("{drawn.arguments} --limit 1000000")
+    sets = printout.sets.map(set => set.dice)
+    expect sets.all(set => allowed.has(set)) and Set.of(sets).size == sets.size
+    expect sets.size == allowed.size
+      or printout.factoring.any(line => line.starts_with("Left unsplit"))
+    for set in sets.first_items(5) { expect rolls_alike(set, drawn.request.original) }
+  })
+}
+
+test "the report says Stopped if a set is left out, and Found if none is" (seed: Int)
+    with scenarios {
+  set_time_limit(120s)
+  arguments = draw(seed).arguments
+  with_tool(() => {
+    all = printout_of("{arguments} --limit 1000000").sets
+    if all.is_empty() { return }
+    for limit in Set.of([1, 20, all.size / 2, all.size - 1, all.size, all.size + 1]) {
+      if limit == 0 { continue }
+      printout = printout_of(if limit == 20 { arguments } else { "{arguments} --limit {limit}" })
+      expect printout.sets == all.first_items(limit)
+      expect printout.verdict
+        == if limit < all.size {
+          "Stopped at {limit.with_noun("set")}. There are more: raise --limit to see them."
+        } else {
+          "Found {all.size.with_noun("new set")}, with exactly the original chance of every total."
+        }
+    }
   })
 }
