@@ -1,8 +1,8 @@
 // These tests run the real main on a simulated machine.
 import server/scenarios { CommandResult, run_command }
-import ./draws { draw }
+import ./draws { Draw, draw }
 import ./helpers { dice_of, every_roll, rolls_alike }
-import ./model { every_new_set }
+import ./model { every_choice_of_blanks, every_new_set, every_set, rolls_needed }
 import ./printout { Printout, read_printout }
 
 fn with_tool(scene: fn()) { scenarios.run(main, autostart: false, scene) }
@@ -149,7 +149,7 @@ test "a drawn request is shown as it was meant" (seed: Int) with scenarios {
   drawn = draw(seed)
   request = drawn.request
   totals = every_roll(request.original).map(roll => roll.sum()).sorted()
-  dice = if request.count == 1 { "1 die" } else { "{request.count} dice" }
+  dice = request.count.with_noun("die", "dice")
   shapes = request.blanks.keys().sorted().map(faces => {
     if request.blanks[faces] >= request.count {
       "d{faces}"
@@ -202,6 +202,64 @@ test "the report says Stopped if a set is left out, and Found if none is" (seed:
         } else {
           "Found {all.size.with_noun("new set")}, with exactly the original chance of every total."
         }
+    }
+  })
+}
+
+// Each reason that the report could truthfully give for there being no set.
+fn true_reasons(request: Request) -> List<Text> {
+  dice = request.count.with_noun("die", "dice")
+  totals = every_roll(request.original).map(roll => roll.sum()).sorted()
+  (low, high) = (totals[0], totals[totals.size - 1])
+  choices = every_choice_of_blanks(request)
+  var reasons = List<Text>()
+  if choices.is_empty() { reasons.push("there aren't enough blanks for {dice}.") }
+  if List.filled(request.count, request.min).sum() > low {
+    reasons.push("{dice} can't total as little as {low}.")
+  }
+
+  if request.max is some(top) and List.filled(request.count, top).sum() < high {
+    reasons.push("{dice} can't total as much as {high}.")
+  }
+
+  if not choices.is_empty()
+      and choices.all(shapes => rolls_needed(request.original, shapes) is none) {
+    var fewest_rolls = 1
+    while rolls_needed(request.original, [fewest_rolls]) is none { fewest_rolls += 1 }
+    reasons.push("the numbers of faces have to multiply to a multiple of {fewest_rolls}.")
+  }
+
+  reasons
+}
+
+// Returns the report's last line.
+fn check_reason(drawn: Draw) -> Text {
+  printout = printout_of("{drawn.arguments} --limit 1")
+  reasons = true_reasons(drawn.request)
+  if printout.verdict.strip_prefix("No set exists: ") is some(given) {
+    expect reasons.any(reason => given.starts_with(reason))
+
+    // This promise is flat, so an unsplit factor is no excuse, and the original is a set too.
+    expect every_set(drawn.request).is_empty()
+  } else {
+    expect reasons.is_empty()
+    expect printout.verdict.starts_with("Found no new set.") == printout.sets.is_empty()
+  }
+
+  printout.verdict
+}
+
+test "No set exists is true, and so is the reason given" (seed: Int) with scenarios {
+  set_time_limit(120s)
+  with_tool(() => { _ = check_reason(draw(seed)) })
+}
+
+test "drawn requests meet every reason" with scenarios {
+  set_time_limit(120s)
+  with_tool(() => {
+    verdicts = List.filled_by(300, seed => check_reason(draw(seed)))
+    for words in ["enough blanks", "as little as", "as much as", "a multiple of", "no new set"] {
+      expect verdicts.count(verdict => verdict.contains(words)) >= 5
     }
   })
 }

@@ -3,8 +3,12 @@
 import ./dice { Die }
 import ./request { Request }
 
-// Every set that the request allows, in order, apart from the original.
 pub fn every_new_set(request: Request) -> List<List<Die>> {
+  every_set(request).filter(set => set != request.original.sorted())
+}
+
+// Every set that the request allows, in order. The original may be one.
+pub fn every_set(request: Request) -> List<List<Die>> {
   lowest_total = request.original.sum(die => die[0])
   var sets = Set<List<Die>>()
   for shapes in every_choice_of_blanks(request) {
@@ -18,7 +22,7 @@ pub fn every_new_set(request: Request) -> List<List<Die>> {
     }
   }
 
-  sets.keys().filter(set => set != request.original.sorted()).sorted()
+  sets.keys().sorted()
 }
 
 // Each way to pick the right number of blanks, as their numbers of faces.
