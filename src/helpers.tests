@@ -1,5 +1,6 @@
 // Dice for tests, and the slow, obvious way to roll them.
 import ./dice { Die }
+import ./effects { Effect }
 import ./notation
 
 // Reads dice as the command line does, as in `dice_of("2d6 1,2,2")`.
@@ -38,4 +39,12 @@ pub fn rolls_alike(a: [Die], b: [Die]) -> Bool {
   Set.of(first + second).all(total => {
     first.count(sum => sum == total) * second.size == second.count(sum => sum == total) * first.size
   })
+}
+
+pub fn happens(effect: Effect, roll: [Int]) -> Bool {
+  match effect {
+    :doubles => Set.of(roll).size < roll.size
+    :all_alike => roll.size > 1 and Set.of(roll).size == 1
+    :a_one => roll.has(1)
+  }
 }

@@ -1,7 +1,8 @@
 // These tests run the real main on a simulated machine.
 import server/scenarios { CommandResult, run_command }
 import ./draws { Draw, draw }
-import ./helpers { dice_of, every_roll, rolls_alike }
+import ./effects { Effect }
+import ./helpers { dice_of, every_roll, happens, rolls_alike }
 import ./model { every_choice_of_blanks, every_new_set, every_set, rolls_needed }
 import ./printout { Printout, read_printout }
 
@@ -260,6 +261,54 @@ test "drawn requests meet every reason" with scenarios {
     verdicts = List.filled_by(300, seed => check_reason(draw(seed)))
     for words in ["enough blanks", "as little as", "as much as", "a multiple of", "no new set"] {
       expect verdicts.count(verdict => verdict.contains(words)) >= 5
+    }
+  })
+}
+
+// How many rolls the effect happens in, and how many there are.
+fn count_rolls(effect: Effect, set: [Die]) -> (Int, Int) {
+  rolls = every_roll(set)
+  (rolls.count(roll => happens(effect, roll)), rolls.size)
+}
+
+// The text is "never", "always", or a fraction and a percentage, such as "1/9 (11.1%)".
+fn check_chance(text: Str, ways: Int, rolls: Int) {
+  if ways == 0 or ways == rolls {
+    expect text == if ways == 0 { "never" } else { "always" }
+    return
+  }
+
+  common = ways.gcd(rolls)
+  percent = text.strip_prefix("{ways / common}/{rolls / common} (")?.strip_suffix("%)")?.to_float()
+  expect percent is some(shown) and (shown - 100.0 * F64(ways) / F64(rolls)).abs() < 0.050001
+}
+
+test "the side effects under a set agree with listing every roll" (seed: Int) with scenarios {
+  set_time_limit(120s)
+  drawn = draw(seed)
+  original = drawn.request.original
+  most_dice = max(Int(original.size), drawn.request.count)
+  var shown: List<(Text, Effect)> = [("at least one 1", :a_one)]
+  if most_dice >= 3 { shown.insert(0, ("all alike", :all_alike)) }
+  if most_dice >= 2 { shown.insert(0, ("doubles", :doubles)) }
+  with_tool(() => {
+    for set in printout_of(drawn.arguments).sets {
+      expect set.effects.size == shown.size
+      for at, (title, effect) in shown {
+        (ways, rolls) = count_rolls(effect, set.dice)
+        (ways_before, rolls_before) = count_rolls(effect, original)
+        line = set.effects[at].trim().strip_prefix(title) else panic("the line names its effect")
+        (now, some(change)) = line.trim().cut_text(", ") else panic("the line says what changed")
+        check_chance(now, ways, rolls)
+        if change == "as before" {
+          expect ways * rolls_before == ways_before * rolls
+        } else {
+          (direction, some(before)) = change.cut_text(" from ") else panic("it says from what")
+          check_chance(before, ways_before, rolls_before)
+          rise = ways * rolls_before - ways_before * rolls
+          expect rise != 0 and direction == if rise > 0 { "up" } else { "down" }
+        }
+      }
     }
   })
 }
