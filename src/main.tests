@@ -1,10 +1,12 @@
 // These tests run the real main on a simulated machine.
 import server/scenarios { CommandResult, run_command }
+import ./cyclotomic { cyclotomic }
 import ./draws { Draw, draw }
 import ./effects { Effect }
-import ./helpers { dice_of, every_roll, happens, rolls_alike }
+import ./helpers { SmallDie, dice_of, every_roll, happens, rolls_alike }
 import ./model { every_choice_of_blanks, every_new_set, every_set, rolls_needed }
-import ./printout { Printout, read_printout }
+import ./polynomial { Polynomial, divide }
+import ./printout { Printout, Terms, read_factoring, read_printout }
 
 fn with_tool(scene: fn()) { scenarios.run(main, autostart: false, scene) }
 
@@ -309,6 +311,64 @@ test "the side effects under a set agree with listing every roll" (seed: Int) wi
           expect rise != 0 and direction == if rise > 0 { "up" } else { "down" }
         }
       }
+    }
+  })
+}
+
+fn times(a: Terms, b: Terms) -> Terms {
+  var product = Terms()
+  for power, coefficient in a {
+    for shift, scale in b {
+      product.get_or_insert(power + shift, 0) += coefficient * scale
+    }
+  }
+
+  product.retain((_, coefficient) => coefficient != 0)
+  product
+}
+
+fn as_polynomial(terms: Terms) -> Polynomial {
+  var coefficients = List.filled((terms.keys().max() else 0) + 1, 0)
+  for power, coefficient in terms { coefficients[power] = coefficient }
+  coefficients
+}
+
+test "the printed factors multiply back to the totals, and every unsplit one is named" (
+  seed: Int,
+  extra: List<SmallDie>,
+) with scenarios {
+  set_time_limit(120s)
+  original = draw(seed).request.original + extra.first_items(2).map(die => die.with_at_most(6))
+  var totals = Terms()
+  for roll in every_roll(original) { totals.increment(roll.sum()) }
+  words = original.map(die => die.map(label => "{label}").join(","))
+  with_tool(() => {
+    // With too few blanks, there's no search to wait for.
+    printed = read_factoring(printout_of("{words.join(" ")} --shapes 1d2 --count 2").factoring)
+    expect printed.totals == totals
+    expect printed.scale.size == 1
+    expect Set.of(printed.factors.map(factor => factor.name)).size == printed.factors.size
+
+    var product = copy printed.scale, unsplit = List<Text>()
+    for factor in printed.factors {
+      expect factor.power >= 1
+      for _ in 0..factor.power { product = times(product, factor.terms) }
+      polynomial = as_polynomial(factor.terms)
+      expect polynomial.size > 1
+      if factor.name.strip_prefix("C")?.to_int() is some(order) {
+        expect polynomial == cyclotomic(order)
+      } else {
+        // No die here is wider than 30, and no order above 120 has a degree that low.
+        for order in 2..=120 { expect divide(polynomial, cyclotomic(order)) is none }
+        unsplit.push(factor.name)
+      }
+    }
+
+    expect product == totals
+    if unsplit.is_empty() {
+      expect printed.disclosure == "Every factor is cyclotomic, and none is left unsplit."
+    } else {
+      expect printed.disclosure.starts_with("Left unsplit: {unsplit.join(", ")}. ")
     }
   })
 }

@@ -46,4 +46,63 @@ fn read_dice(lines: [Text]) -> List<Die> {
   set.sorted()
 }
 
+// A polynomial as the coefficient of each power, leaving out those that are 0.
+pub type Terms = Map<Int, Int>
+
+// Reads a formula such as "x^-1 + 1 - 2x".
+pub fn read_formula(text: Str) -> Terms {
+  var terms = Terms()
+  for term in text.replace(" - ", " + -").split_text(" + ") {
+    (digits, after_x) = term.cut('x')
+    coefficient = match digits {
+      "" => 1
+      "-" => -1
+      else => number(digits)
+    }
+
+    power = if after_x is some(exponent) { read_exponent(exponent) } else { 0 }
+    if terms.has(power) { panic("each power is written once") }
+    terms[power] = coefficient
+  }
+
+  terms
+}
+
+// Reads what follows a base, which is nothing or a text such as "^2".
+fn read_exponent(text: Str) -> Int {
+  if text.is_empty() { 1 } else { number(text.strip_prefix("^") else panic("a power has a ^")) }
+}
+
+pub data PrintedFactor { name: Text, power: Int, terms: Terms }
+
+pub data PrintedFactoring {
+  totals: Terms,
+  scale: Terms,
+  factors: List<PrintedFactor>,
+  disclosure: Text,
+}
+
+pub fn read_factoring(lines: [Text]) -> PrintedFactoring {
+  totals = lines[0].strip_prefix("Totals = ") else panic("the totals come first")
+  product = lines[1].trim().strip_prefix("= ") else panic("their factors come next")
+  pieces = product.split_text(" * ").list()
+  var factors = List<PrintedFactor>()
+  for at, piece in pieces[1..] {
+    (name, _) = piece.cut('^')
+    formula = lines[2 + at].strip_prefix("  {name} = ") else panic("each factor is written out")
+    factors.push(PrintedFactor {
+      name,
+      power: read_exponent(piece[name.size..]),
+      terms: read_formula(formula),
+    })
+  }
+
+  PrintedFactoring {
+    totals: read_formula(totals),
+    scale: read_formula(pieces[0]),
+    factors,
+    disclosure: lines[2 + factors.size..].join(" "),
+  }
+}
+
 fn number(text: Str) -> Int { text.to_int() else panic("a whole number") }
