@@ -32,3 +32,41 @@ test "the factors multiply back to the totals" (a: SmallDie, b: SmallDie) {
 
   expect Totals { lowest: factoring.lowest_total, counts: product } == count_totals(set)
 }
+
+// The orders of 1 + x^step + x^(2 step) + ..., which is (x^(faces step) - 1) / (x^step - 1).
+fn orders_of_even_die(faces: Int, step: Int) -> List<Kind> {
+  var kinds = List<Kind>()
+  for order in 2..=faces * step {
+    if faces * step % order == 0 and step % order != 0 { kinds.push(:cyclotomic(order)) }
+  }
+
+  kinds
+}
+
+type Faces = Int where 2 <= it <= 6
+type Step = Int where 1 <= it <= 1000
+type Heavy = Int where 2 <= it <= 5000
+
+test "finds every cyclotomic factor of a wide, lopsided die" (
+  faces: Faces,
+  step: Step,
+  heavy: Heavy,
+  gap: Step,
+) {
+  set_time_limit(120s)
+
+  // Each evenly spaced label is on many faces, and one more face is a gap above it.
+  var labels = List<Int>()
+  for at in 0..faces {
+    labels.grow_by(heavy, at * step)
+    labels.push(at * step + gap)
+  }
+
+  factors = factor_totals([labels.sorted()]).factors
+  expect factors.map(factor => factor.kind) == orders_of_even_die(faces, step) + [:unsplit]
+  expect factors[factors.size - 1].polynomial == [Int(heavy)] + List.filled(gap - 1, 0) + [1]
+}
+
+test "finds a factor that a wide die has several times" {
+  expect kinds_and_powers("0,4096,4096,4096,8192,8192,8192,12288") == ([:cyclotomic(8192)], [3])
+}

@@ -38,6 +38,20 @@ done
 expect_exit 1 "$PROGRAM" -1000000,0,1,1000000
 expect_text out 'Left unsplit: U1'
 
+# Floating point picks the factors to try. It has to find them all in the widest dice, whether
+# those are even or lopsided.
+expect_exit 1 "$PROGRAM" -1000000,1000000
+expect_text out '= x^-1000000 * C256 * C1280 * C6400 * C32000 * C160000 * C800000 * C4000000'
+expect_text out 'none is left unsplit'
+
+expect_exit 1 "$PROGRAM" 0,999983
+expect_text out '= 1 * C2 * C1999966'
+expect_text out 'none is left unsplit'
+
+expect_exit 1 "$PROGRAM" "$(yes 0,524288 | head -n 10000 | tr '\n' ,)1,524289"
+expect_text out '= 1 * C1048576 * U1'
+expect_text out 'U1 = 10000 + x'
+
 expect_exit 2 "$PROGRAM" 1000000d1000000
 expect_text err 'too large'
 
