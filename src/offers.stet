@@ -18,14 +18,14 @@ pub proof fn appears_once(offers: Offers, a: List<Die>, b: List<Die>) {
   permutation_sorted(a, b, (first, second) => first < second)
 }
 
-spec fn fits_blanks(set: [Die], request: Request) -> Bool {
+pub spec fn fits_blanks(set: [Die], request: Request) -> Bool {
   set.size == request.count and every die in set {
     request.blanks.get(die.size) is some(available)
       and set.count(other => other.size == die.size) <= available
   }
 }
 
-spec fn within_limits(set: [Die], request: Request) -> Bool {
+pub spec fn within_limits(set: [Die], request: Request) -> Bool {
   every die in set {
     every label in die {
       label >= request.min and if request.max is some(top) { label <= top }

@@ -10,4 +10,4 @@ pub data Request {
   count: DiceCount,       // How many dice a new set has.
   min: Int,
   max: Int?,
-}
+} where every _, quantity in blanks { quantity >= 1 }

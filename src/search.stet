@@ -1,12 +1,15 @@
 // The whole search: patterns, then blanks, then groupings, then placements.
+part proofs/search
+
 import ./blanks { for_each_choice }
 import ./dice { Die, highest_total, lowest_total }
 import ./factoring { Factoring, Powers }
 import ./groupings { for_each_grouping }
-import ./offers { Offers }
+import ./offers { Offers, fits_blanks, within_limits }
 import ./patterns { Pattern, find_patterns }
 import ./placements { for_each_placement }
 import ./request { Request }
+import ./totals { reaches_extremes, same_odds }
 
 // A reason that no set can exist, however the factors are grouped.
 pub type Obstacle = too_few_blanks | min_too_high | max_too_low | wrong_shapes(weight: Int)
@@ -14,7 +17,22 @@ pub type Obstacle = too_few_blanks | min_too_high | max_too_low | wrong_shapes(w
 // Ends a search early.
 type Enough {}
 
+// No dice at all meet the request, and not just none that the search could find.
+pub spec fn is_impossible(request: Request) -> Bool {
+  every set: List<Die> {
+    not (same_odds(set, request.original)
+      and fits_blanks(set, request)
+      and within_limits(set, request))
+  }
+}
+
 pub fn find_obstacle(request: Request, factoring: Factoring) -> Obstacle? {
+  claim if result is some(:too_few_blanks | :min_too_high | :max_too_low) {
+    is_impossible(request)
+  } by {
+    obstacles_are_real(request)
+  }
+
   if request.blanks.values().sum() < request.count { return :too_few_blanks }
   if request.count * request.min > lowest_total(request.original) { return :min_too_high }
   if request.max is some(top) and request.count * top < highest_total(request.original) {

@@ -4,6 +4,8 @@ import ./dice { Die, highest, lowest, roll_count, rolls }
 
 // How many of the dice's rolls add up to `total`.
 pub spec fn ways(dice: [Die], total: Int) -> Int {
+  claim result >= 0
+
   if dice.size == 0 {
     return if total == 0 { 1 } else { 0 }
   }
@@ -95,6 +97,39 @@ pub fn has_same_odds(a: [Die], b: [Die]) -> Bool {
   }
 
   true
+}
+
+// A set with the same odds can roll the other's lowest and highest totals.
+pub proof fn reaches_extremes(set: [Die], original: [Die], low: Int, high: Int) {
+  require same_odds(set, original)
+  require low == original.sum(die => die[0]), high == original.sum(die => die[die.size - 1])
+  claim if Int.min_value() <= low <= Int.max_value() { set.sum(die => die[0]) <= low }
+  claim if Int.min_value() <= high <= Int.max_value() { set.sum(die => die[die.size - 1]) >= high }
+
+  rolls_extremes(original)
+  if set.sum(die => die[0]) > low { no_ways_outside(set, low) }
+  if set.sum(die => die[die.size - 1]) < high { no_ways_outside(set, high) }
+}
+
+proof fn rolls_extremes(dice: [Die]) {
+  claim ways(dice, dice.sum(die => die[0])) >= 1
+  claim ways(dice, dice.sum(die => die[die.size - 1])) >= 1
+  decreases dice.size
+
+  if dice.size > 0 {
+    others = dice[..dice.size - 1]
+    last = dice[dice.size - 1]
+    rolls_extremes(others)
+    one_face_is_enough(others, last, 0, dice.sum(die => die[0]))
+    one_face_is_enough(others, last, last.size - 1, dice.sum(die => die[die.size - 1]))
+  }
+}
+
+proof fn one_face_is_enough(others: [Die], faces: [Int], at: Int, total: Int) {
+  require 0 <= at < faces.size
+  claim faces.sum(face => ways(others, total - face)) >= ways(others, total - faces[at])
+
+  sum_without(faces, at, face => ways(others, total - face))
 }
 
 proof fn no_ways_outside(dice: [Die], total: Int) {
