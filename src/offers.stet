@@ -9,6 +9,7 @@ pub type Offers { pub readonly request: Request, pub readonly sets: Set<List<Die
   claim every set in @sets { fits_blanks(set, @request) }
   claim every set in @sets { within_limits(set, @request) }
   claim every set in @sets { set.is_sorted() }
+  claim not @sets.has(in_order(@request.original))
 
 // Two offers never differ only in the order of their dice.
 pub proof fn appears_once(offers: Offers, a: List<Die>, b: List<Die>) {
@@ -38,16 +39,26 @@ pub fn Offers.new(take request: Request) -> Offers { Offers { request, sets: Set
 // Adds the set, unless it's the original or is already here.
 pub fn Offers.propose(edit self, dice: [Die]) {
   claim identical(@request, old @request)
+  claim every set in old @sets { @sets.has(set) }
+  claim if succeeds {
+    @sets.has(in_order(dice)) or is_permutation(dice, @request.original)
+  }
 
-  set = dice.sorted()
-  if set == @request.original.sorted() or @sets.has(set) { return }
+  set = in_order(dice)
+  if set == in_order(@request.original) or @sets.has(set) { return }
   if not has_same_odds(set, @request.original) { panic("the search keeps every total's chance") }
   if not can_be_made(set, @request) { panic("the search keeps to the blanks and the limits") }
   @sets.add(set)
 }
 
+fn in_order(dice: [Die]) -> List<Die> {
+  claim result.is_sorted() and is_permutation(result, dice)
+
+  dice.sorted()
+}
+
 fn can_be_made(set: [Die], request: Request) -> Bool {
-  claim if result { fits_blanks(set, request) and within_limits(set, request) }
+  claim result == (fits_blanks(set, request) and within_limits(set, request))
 
   for die in set {
     available = request.blanks.get(die.size) else return false
