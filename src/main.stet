@@ -77,6 +77,18 @@ fn read_request(options: Options) -> Request {
 }
 
 fn run(options: Options) -> u8 {
+  // The offers are judged by the request that was read, and the search is asked for enough of them
+  // to tell whether the limit leaves any out.
+  claim before report.describe_offers(offers, limit) {
+    limit == options.limit
+      and last read_request(read) returned request
+      and identical(read, options)
+      and identical(offers.request, request)
+      and last find_offers(_, _, wanted) returned found
+      and wanted > limit
+      and identical(found, offers)
+  }
+
   request = read_request(options)
   factoring = factor_totals(request.original)
   Console.print(report.describe_original(request.original))

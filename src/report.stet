@@ -5,7 +5,7 @@ import ./factoring { Factoring }
 import ./offers { Offers }
 import ./polynomial { formula }
 import ./request { Request }
-import ./search { Obstacle }
+import ./search { Obstacle, is_impossible }
 import ./totals { count_totals }
 
 pub fn describe_original(original: [Die]) -> Text {
@@ -57,26 +57,56 @@ pub fn describe_request(request: Request) -> Text {
 fn dice_in_set(request: Request) -> Text { request.count.with_noun("die", "dice") }
 
 pub fn describe_offers(offers: Offers, limit: Int) -> Text {
+  require limit >= 1
+  spec sets = offers.sets.keys()
+
+  // The report lists the first offers, as many as the limit allows, and no other dice.
+  claim if succeeds {
+    every at in 0..min(limit, sets.size) {
+      result.contains("Set {at + 1}\n{describe_dice(sets[at])}")
+    }
+  }
+
+  claim before describe_dice(set) {
+    describe_dice.calls.size < min(limit, sets.size) and set == sets[describe_dice.calls.size]
+  }
+
+  // Its last line says whether any was left out.
+  claim if succeeds {
+    result.ends_with(if sets.size > limit { stopped_at(limit) } else { found_all(sets.size) })
+  }
+
   original = offers.request.original
   most_dice = max(Int(original.size), offers.request.count)
   effects = Effect.all.filter(effect => effect.fewest_dice <= most_dice)
   before = effects.map(effect => (effect, effect.chance(original)))
 
-  var text = "", shown = 0
-  for set in offers.sets {
-    if shown == limit {
-      return text
-        + "Stopped at {shown.with_noun("set")}. There are more: raise --limit to see them."
-    }
+  var text = ""
+  for at, set in offers.sets.keys() {
+    invariant at <= limit and describe_dice.calls.size == at
+    invariant every done in 0..at { text.contains("Set {done + 1}\n{describe_dice(sets[done])}") }
 
-    shown += 1
-    text.add("Set {shown}\n{describe_dice(set)}{describe_effects(set, before)}\n")
+    if at == limit { return text + stopped_at(limit) }
+    text.add("Set {at + 1}\n{describe_dice(set)}")
+    text.add("{describe_effects(set, before)}\n")
   }
 
-  text + "Found {shown.with_noun("new set")}, with exactly the original chance of every total."
+  text + found_all(offers.sets.size)
+}
+
+fn stopped_at(shown: Int) -> Text {
+  "Stopped at {shown.with_noun("set")}. There are more: raise --limit to see them."
+}
+
+fn found_all(shown: Int) -> Text {
+  "Found {shown.with_noun("new set")}, with exactly the original chance of every total."
 }
 
 pub fn explain_no_sets(request: Request, obstacle: Obstacle?) -> Text {
+  proved require if obstacle is some(:too_few_blanks | :min_too_high | :max_too_low) {
+    is_impossible(request)
+  }
+
   dice = dice_in_set(request)
   known =
     obstacle else return "Found no new set. Try other --shapes, another --count or wider limits."
