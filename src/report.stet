@@ -1,4 +1,6 @@
 // The text that a member reads.
+part proofs/report
+
 import ./dice { Die, highest_total, lowest_total, roll_count }
 import ./effects { Chance, Effect }
 import ./factoring { Factoring }
@@ -122,17 +124,81 @@ pub fn explain_no_sets(request: Request, obstacle: Obstacle?) -> Text {
   }
 }
 
+// Dice that are alike share a line.
+data Row { quantity: Int, die: Die }
+
+// What a member reads on a row: "2d4", say, and then the number on each face.
+spec fn words_of(row: Row) -> [List<u8>] {
+  quantity = if row.quantity == 1 { [] } else { signed_decimal(row.quantity) }
+  [quantity + "d" + signed_decimal(row.die.size)] + row.die.map(label => signed_decimal(label))
+}
+
 fn describe_dice(dice: [Die]) -> Text {
+  claim result.word_list() == rows_of(dice).flat_map(row => words_of(row))
+
+  rows = rows_of(dice)
   var text = ""
-  by_shape = dice.sorted_by(die => die.size)
-  for alike in by_shape.chunks_by(die => die[..]) {
-    die = alike[0]
-    shape = if alike.size == 1 { "d{die.size}" } else { "{alike.size}d{die.size}" }
-    labels = die.map(label => "{label}").join(" ")
-    text.add("  {shape.pad_end(5)} {labels}\n")
+  for at, row in rows {
+    invariant text.word_list() == rows[..at].flat_map(done => words_of(done))
+    invariant text.size == 0 or text[text.size - 1] == '\n'
+
+    line = describe_row(row)
+    proof words_join(text, line)
+    text.add(line)
   }
 
   text
+}
+
+fn rows_of(dice: [Die]) -> List<Row> {
+  // The rows stand for these dice: none is lost, added or changed.
+  claim every die: Die {
+    result.sum(row => if row.die == die { row.quantity } else { 0 })
+      == dice.count(other => other == die)
+  }
+
+  claim every row in result { row.quantity >= 1 }
+
+  by_shape = dice.sorted_by(die => die.size)
+  var rows = List<Row>()
+  for at, die in by_shape {
+    invariant every kind: Die {
+      rows.sum(row => if row.die == kind { row.quantity } else { 0 })
+        == by_shape[..at].count(other => other == kind)
+    }
+
+    invariant every row in rows { row.quantity >= 1 }
+
+    if rows.size > 0 and rows[rows.size - 1].die == die {
+      rows[rows.size - 1].quantity += 1
+    } else {
+      rows.push(Row { quantity: 1, die })
+    }
+  }
+
+  rows
+}
+
+fn describe_row(row: Row) -> Text {
+  claim result.word_list() == words_of(row)
+  claim result.size > 0 and result[result.size - 1] == '\n'
+
+  shape = if row.quantity == 1 { "d{row.die.size}" } else { "{row.quantity}d{row.die.size}" }
+  var line = "  {shape.pad_end(5)}"
+  prove line.word_list() == [shape.bytes] by {
+    one_word("  ", shape, repeated_byte(' ', 5 - shape.char_count()))
+  }
+
+  for at, label in row.die {
+    invariant line.word_list() == [shape.bytes] + row.die[..at].map(done => signed_decimal(done))
+
+    proof one_word(" ", signed_decimal(label), "")
+    proof words_join(line, " " + signed_decimal(label))
+    line.add(" {label}")
+  }
+
+  proof words_join(line, "\n")
+  line + "\n"
 }
 
 fn describe_effects(set: [Die], before: [(Effect, Chance)]) -> Text {
