@@ -41,7 +41,6 @@ pub fn Effect.chance(self, dice: [Die]) -> Chance {
   }
 
   proof a_one_or_none(dice, [])
-  prove ways == @ways(dice, [])
   common = ways.gcd(all_rolls)
   Chance { ways: ways / common, rolls: all_rolls / common }
 }
@@ -98,11 +97,7 @@ fn rolls_all_alike(dice: [Die]) -> Int {
   labels = labels_in_order(dice)
   proof alike_by_label(dice, labels)
   var ways = 0
-  for at, label in labels {
-    invariant ways == labels[..at].sum(done => ways_of_only(dice, done))
-
-    ways += rolls_of_only(dice, label)
-  }
+  for label in labels { ways += rolls_of_only(dice, label) }
 
   ways
 }
@@ -121,7 +116,6 @@ fn rolls_all_different(dice: [Die]) -> Int {
   proof count_by_label(dice, kinds, all_waiting, labels)
   for at, label in labels {
     invariant endings_of_all(states, kinds, labels[at..]) == ways_apart(dice, labels)
-    invariant every waiting, _ in states { can_finish(waiting, kinds, labels[at..]) }
 
     prove labels[at..][1..] == labels[at + 1..]
     prove every kind in kinds {
@@ -132,7 +126,6 @@ fn rolls_all_different(dice: [Die]) -> Int {
 
     var next = show_label(states, kinds, label, proof_only(labels[at + 1..]))
     drop_late_states(edit next, kinds, label, proof_only(labels[at + 1..]))
-    prove [label] + labels[at + 1..] == labels[at..]
     states = next
   }
 

@@ -16,6 +16,14 @@ pub proof fn appears_once(offers: Offers, a: List<Die>, b: List<Die>) {
   require offers.sets.has(a), offers.sets.has(b), is_permutation(a, b)
   claim a == b
 
+  // In a lemma of its own, this is proved without the Offers' other claims in the way.
+  one_sorted_order(a, b)
+}
+
+proof fn one_sorted_order(a: List<Die>, b: List<Die>) {
+  require a.is_sorted(), b.is_sorted(), is_permutation(a, b)
+  claim a == b
+
   permutation_sorted(a, b, (first, second) => first < second)
 }
 

@@ -142,9 +142,7 @@ fn describe_dice(dice: [Die]) -> Text {
     invariant text.word_list() == rows[..at].flat_map(done => words_of(done))
     invariant text.size == 0 or text[text.size - 1] == '\n'
 
-    line = describe_row(row)
-    proof words_join(text, line)
-    text.add(line)
+    text.add(describe_row(row))
   }
 
   text
@@ -166,8 +164,6 @@ fn rows_of(dice: [Die]) -> List<Row> {
       rows.sum(row => if row.die == kind { row.quantity } else { 0 })
         == by_shape[..at].count(other => other == kind)
     }
-
-    invariant every row in rows { row.quantity >= 1 }
 
     if rows.size > 0 and rows[rows.size - 1].die == die {
       rows[rows.size - 1].quantity += 1

@@ -116,20 +116,7 @@ proof fn rolls_extremes(dice: [Die]) {
   claim ways(dice, dice.sum(die => die[die.size - 1])) >= 1
   decreases dice.size
 
-  if dice.size > 0 {
-    others = dice[..dice.size - 1]
-    last = dice[dice.size - 1]
-    rolls_extremes(others)
-    one_face_is_enough(others, last, 0, dice.sum(die => die[0]))
-    one_face_is_enough(others, last, last.size - 1, dice.sum(die => die[die.size - 1]))
-  }
-}
-
-proof fn one_face_is_enough(others: [Die], faces: [Int], at: Int, total: Int) {
-  require 0 <= at < faces.size
-  claim faces.sum(face => ways(others, total - face)) >= ways(others, total - faces[at])
-
-  sum_without(faces, at, face => ways(others, total - face))
+  if dice.size > 0 { rolls_extremes(dice[..dice.size - 1]) }
 }
 
 proof fn no_ways_outside(dice: [Die], total: Int) {

@@ -36,13 +36,11 @@ proof fn doubles_or_none(dice: [Die], shown: [Int], free: [Int]) {
             0
           }
     } by {
-      one_more_number(shown, face)
       doubles_or_none(others, shown + [face], other_than(free, face))
     }
 
     prove Effect.doubles.ways(dice, shown)
       == last.sum(face => Effect.doubles.ways(others, shown + [face]))
-    prove rolls(dice) == rolls(others) * last.size
     prove ways_apart(dice, free) == last.sum(face => ways_given(others, face, free))
     if is_over {
       sum_bounds(
@@ -52,7 +50,6 @@ proof fn doubles_or_none(dice: [Die], shown: [Int], free: [Int]) {
         rolls(others),
       )
     } else {
-      sum_bounds(last, _ => rolls(others), rolls(others), rolls(others))
       sum_of_sums(
         last,
         _ => rolls(others),
@@ -71,15 +68,6 @@ proof fn sum_of_sums(
 ) {
   require every face in faces { whole(face) == first(face) + second(face) }
   claim faces.sum(whole) == faces.sum(first) + faces.sum(second)
-}
-
-proof fn one_more_number(roll: [Int], number: Int) {
-  claim Effect.doubles.happens_in(roll + [number])
-    == (Effect.doubles.happens_in(roll) or roll.has(number))
-
-  prove every at in 0..=roll.size { (roll + [number])[..at] == roll[..at] }
-  prove (roll + [number])[roll.size] == number
-  prove every at in 0..roll.size { (roll + [number])[at] == roll[at] }
 }
 
 // The rolls in which the die at this position shows the label, and the rest show different later
@@ -194,16 +182,12 @@ proof fn count_by_label(dice: [Die], kinds: [Die], waiting: [Int], labels: [Int]
 
   if labels.first() is some(label) {
     later = labels[1..]
-    prove [label] + later == labels
-    prove not later.has(label) and has_no_repeats(later)
     first_label(dice, label, later)
     count_by_label(dice, kinds, waiting, later)
     prove every at in 0..dice.size {
       ways_apart_with(dice, at, label, later)
         == endings_without(dice, kinds, dice[at], label, later)
     } by {
-      prove counts_without(dice, kinds, dice[at])
-        == kinds.map(kind => dice.without(at).count_of(kind))
       count_by_label(dice.without(at), kinds, counts_without(dice, kinds, dice[at]), later)
     }
 
@@ -219,8 +203,6 @@ proof fn count_by_label(dice: [Die], kinds: [Die], waiting: [Int], labels: [Int]
 
     prove range_list(0, kinds.size).sum(at => endings_after(waiting, kinds, at, label, later))
       == kinds.sum(kind => dice.count_of(kind) * endings_without(dice, kinds, kind, label, later))
-  } else if dice.size > 0 {
-    prove dice.count_of(dice[0]) > 0 and kinds.has(dice[0])
   }
 }
 
@@ -278,7 +260,6 @@ proof fn one_label_for_all(states: States, kinds: [Die], label: Int, later: [Int
 
   entries = states.entry_list()
   positions = range_list(0, kinds.size)
-  prove ([label] + later)[1..] == later
   prove every state in entries {
     state.value * endings(state.key, kinds, [label] + later)
         - state.value * endings(state.key, kinds, later)
@@ -305,6 +286,4 @@ proof fn one_label_for_all(states: States, kinds: [Die], label: Int, later: [Int
 proof fn all_have_finished(states: States, kinds: [Die]) {
   require every waiting, _ in states { can_finish(waiting, kinds, []) }
   claim endings_of_all(states, kinds, []) == states.values().sum()
-
-  prove every state in states.entry_list() { endings(state.key, kinds, []) == 1 }
 }

@@ -25,8 +25,6 @@ proof fn sum_by_kinds<T: Equal + Exact>(items: [T], kinds: [T], value: fn(T) -> 
   prove every kind in kinds {
     items.count_of(kind) * value(kind)
       == items.sum(item => if item == kind { value(item) } else { 0 })
-  } by {
-    sum_of_one_kind(items, kind, value)
   }
 
   sum_by_rows_or_columns(
@@ -138,11 +136,5 @@ proof fn alike_by_label(dice: [Die], labels: [Int]) {
     alike_after_the_first(others, [face])
   }
 
-  prove Effect.all_alike.ways(dice, []) == last.sum(face => ways_of_only(others, face))
   sum_by_kinds(last, labels, face => ways_of_only(others, face))
-  sum_same(
-    labels,
-    label => last.count_of(label) * ways_of_only(others, label),
-    label => ways_of_only(dice, label),
-  )
 }

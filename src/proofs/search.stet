@@ -43,9 +43,6 @@ proof fn totals_are_within_limits(set: [Die], request: Request) {
   require within_limits(set, request)
   claim set.sum(die => die[0]) >= set.size * request.min
   claim if request.max is some(top) { set.sum(die => die[die.size - 1]) <= set.size * top }
-
-  sum_le(set, _ => request.min, die => die[0])
-  if request.max is some(top) { sum_le(set, die => die[die.size - 1], _ => top) }
 }
 
 // The dice are counted shape by shape.
@@ -54,8 +51,6 @@ proof fn needs_a_blank_for_each_die(set: [Die], request: Request) {
   claim set.size <= request.blanks.values().sum()
 
   entries = request.blanks.entry_list()
-  prove every entry in entries { set.count(die => die.size == entry.key) <= entry.value }
-  prove every die in set { entries.count(entry => die.size == entry.key) >= 1 }
   sum_by_rows_or_columns(
     set,
     entries,
