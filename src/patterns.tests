@@ -1,5 +1,5 @@
 import ./factoring { factor_totals }
-import ./helpers { dice_of }
+import ./helpers { SmallDie, dice_of }
 
 fn labels_from(original: Str, faces: Int, width: Int) -> List<List<Int>> {
   patterns = find_patterns(factor_totals(dice_of(original)), [faces], width)
@@ -20,10 +20,8 @@ test "a larger blank repeats every label alike" {
   expect Pattern { powers: [2], labels: [0, 1, 1, 2] }.on_blank(8) == [0, 0, 1, 1, 1, 1, 2, 2]
 }
 
-test "pruning loses no pattern" {
-  (original, faces) =
-    each(("3d12", 24), ("2d24", 48), ("2d36", 36), ("d60", 60), ("d12 0,0,2 0,2,6", 36))
-  factoring = factor_totals(dice_of(original))
+// Every product of some of the factors, with no pruning.
+fn every_product(factoring: Factoring) -> List<Polynomial> {
   var products: List<Polynomial> = [[1]]
   for at, factor in factoring.factors {
     var latest = copy products
@@ -33,6 +31,34 @@ test "pruning loses no pattern" {
     }
   }
 
-  expect find_patterns(factoring, [faces], width: 1000).size
-    == products.count(product => product.all(count => count >= 0) and faces % product.sum() == 0)
+  products
+}
+
+fn check_pruning(original: [Die], faces: Int) {
+  factoring = factor_totals(original)
+  expect find_patterns(factoring, [faces], width: 1000).size == every_product(factoring)
+    .count(product => product.all(count => count >= 0) and faces % product.sum() == 0)
+}
+
+test "pruning loses no pattern" {
+  (original, faces) =
+    each(("3d12", 24), ("2d24", 48), ("2d36", 36), ("d60", 60), ("d12 0,0,2 0,2,6", 36))
+  check_pruning(dice_of(original), faces)
+}
+
+// Spaced dice have factors of many strides, and those may mend one another's negative terms.
+test "pruning loses no pattern of two evenly spaced dice" {
+  set_time_limit(120s)
+  spaced = List.filled_by(5 * 6, at => evenly_spaced(faces: 2 + at % 5, step: 1 + at / 5))
+  for at, first in spaced {
+    for second in spaced[at..] { check_pruning([first, second], first.size * second.size) }
+  }
+}
+
+fn evenly_spaced(faces: Size, step: Int) -> Die { List.filled_by(faces, at => at * step) }
+
+test "pruning loses no pattern of an uneven die beside an even one" (uneven: SmallDie) {
+  die = uneven.with_at_most(12)
+  even = evenly_spaced(each(2, 3, 6), step: each(1, 2, 3))
+  check_pruning([die, even], die.size * even.size)
 }
