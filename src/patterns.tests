@@ -62,3 +62,12 @@ test "pruning loses no pattern of an uneven die beside an even one" (uneven: Sma
   even = evenly_spaced(each(2, 3, 6), step: each(1, 2, 3))
   check_pruning([die, even], die.size * even.size)
 }
+
+test "pruning keeps an unsplit factor whose negative term only later factors mend" {
+  // This die is (2 + x - 2x^2 + x^4)(1 + x^2)^4.
+  counts = [2, 1, 6, 4, 5, 6, 0, 4, 0, 1, 2, 0, 1]
+  var labels = List<Int>()
+  for label, count in counts { labels.grow_by(count, label) }
+  expect find_patterns(factor_totals([labels]), [32], width: 12)
+    .any(found => found.labels == labels)
+}
