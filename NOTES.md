@@ -14,6 +14,8 @@
 5. I'm told about every factor that was left unsplit.
 6. Unless I'm told that a factor was left unsplit or that the list was cut short, no set is missing.
 7. The chances that I'm shown for doubles and other side effects are exact.
+8. If I'm told "No set exists", none does, even with an unsplit factor, and the reason that I'm given is true.
+9. I'm told "Stopped" if my limit left a set out, and "Found" only if it left none out.
 
 ## Other rules that a user would notice
 - The original set is never offered, and needn't fit the blanks or the limits.

@@ -46,21 +46,31 @@ Write the original dice as `d6`, `2d6`, `0..9`, a list of faces such as `1,2,2,3
 
 It exits with 0 if it found a new set, 1 if it found none, and 2 if it refused the request.
 
-Numbers that you enter go up to a million either side of 0. Counts are exact in 64 bits, which is enough for 24d6 or 9d100, and a request that needs more is refused. Usual game dice take under a second, but the search grows quickly with the number of different factors: 3d120 takes seconds, and 10d60 or d1000000 is too slow to wait for.
+Numbers that you enter go up to a million either side of 0. Counts are exact in 64 bits, which is enough for 24d6 or 9d100, and a request that needs more is refused. Usual game dice take under a second, but the search grows quickly with the number of different factors: 3d120 takes seconds, and 10d60, d1000000 or even the two faces `0,15015` are too slow to wait for.
 
 ## What's proved, and what's tested
-The search isn't proved. Each set that it finds is **checked on every run**, and one that failed would stop the program before any set was printed. It's **proved** that a set can only get into the list of offers if:
+**The offers.** The search isn't proved. Each set that it finds is **checked on every run**, and one that failed would stop the program before any set was printed. It's **proved** that a set can only get into the list of offers if:
 - every total has exactly its original chance, counted from the faces with no use of the factors
 - it has the number of dice that you asked for, each with as many faces as one of your blanks, and it uses no more blanks of a shape than you have
 - every number is within your limits.
 
-It's also proved that no two offers are the same dice in another order. A die is kept as the sorted list of its faces, which is checked at run time, so it can't have a negative count of a label or be written in two ways.
+It's also proved that no two offers are the same dice in another order, and that the original isn't one. A die is kept as the sorted list of its faces, which is checked at run time, so it can't have a negative count of a label or be written in two ways.
 
-These are only **tested**:
-- No set is missed unless a factor was left unsplit or the list was cut short. This is compared with trying every number on every face, and with the known counts for the Platonic solids.
-- The factors multiply back to the totals, no cyclotomic factor is overlooked, and every other factor is disclosed.
-- The chances of side effects, which are compared with listing every roll.
-- Reading the command line, and printing the report.
+These are **proved** too, each as far as it says:
+
+| Proved | Where the proof stops, and tests take over |
+|-|-|
+| The offers are judged by the request that was read from your command line. | Reading it correctly. |
+| The report's text has the first offers, as many as `--limit` allows, each under its number. The shapes and numbers there are exactly that set's dice. | The layout, the rest of the text, and sending it to the terminal. |
+| The text ends with the "Stopped" line if there are more offers than the limit, and with the "Found" line if not. The search is asked for more sets than the limit. | That the search finds the extra set if there is one, and the wording of the two lines. |
+| If the program decides that there are too few blanks, that `--min` is too high or that `--max` is too low, then no dice at all meet your request. | That the reason printed is a true one. The fourth reason, that the faces can't multiply to a multiple of some number, is only tested. |
+| The fractions worked out for doubles, "all alike" and "at least one 1" are exact, for any dice. | Printing them under the right set, their percentages, and "up" or "down". |
+
+No proof says that the program finishes, or that it accepts a request. These are also only **tested**:
+- No set is missed unless it needs a part of an unsplit factor, or the list was cut short. The search is compared with a model that uses no polynomials, on usual games such as 2d20, 4d6 and d100, and on drawn requests. The model is compared with trying every number on every face.
+- The printed factors multiply back to the printed totals, no cyclotomic factor is overlooked, and every other factor is disclosed. Floating point picks the factors to try, so that's also tested on lopsided dice, and on the widest that you can enter.
+
+Drawn requests have up to four original dice with 300 rolls, and up to five new dice with 1,300 rolls. They vary every option, and the tests read the report back as you would. Larger requests have only a few examples.
 
 ## The code
-In src/, a request goes through `notation`, `factoring` and `search`, which uses `patterns`, `blanks`, `groupings` and `placements` in that order. `offers` and `totals` judge what it finds, and `effects` and `report` describe it.
+In src/, a request goes through `notation`, `factoring` and `search`, which uses `patterns`, `blanks`, `groupings` and `placements` in that order. `offers` and `totals` judge what it finds, and `effects` and `report` describe it. The longer proofs are in src/proofs/. For the tests, `draws` makes requests, `model` says which sets they allow, and `printout` reads a report back.
