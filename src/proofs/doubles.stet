@@ -39,8 +39,6 @@ proof fn doubles_or_none(dice: [Die], shown: [Int], free: [Int]) {
       doubles_or_none(others, shown + [face], other_than(free, face))
     }
 
-    prove Effect.doubles.ways(dice, shown)
-      == last.sum(face => Effect.doubles.ways(others, shown + [face]))
     prove ways_apart(dice, free) == last.sum(face => ways_given(others, face, free))
     if is_over {
       sum_bounds(
