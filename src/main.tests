@@ -372,3 +372,14 @@ test "the printed factors multiply back to the totals, and every unsplit one is 
     }
   })
 }
+
+test "dice whose rolls can be counted aren't refused for what the search multiplies"
+    with scenarios {
+  set_time_limit(120s)
+  with_tool(() => {
+    expect verdict("14x5,10,15,20,25,30 --limit 1")
+      == (0, "Stopped at 1 set. There are more: raise --limit to see them.")
+    expect verdict("18x0,15")
+      == (1, "Found no new set. Try other --shapes, another --count or wider limits.")
+  })
+}
