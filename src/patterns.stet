@@ -16,7 +16,7 @@ pub fn Pattern.on_blank(self, faces: Int) -> Die {
 }
 
 // Every pattern that fits a blank of one of these shapes, with its labels at most `width` apart.
-pub fn find_patterns(factoring: Factoring, shapes: [Int], width: Int) -> List<Pattern> {
+pub fn find_patterns(factoring: Factoring, shapes: [Int], width: Int) -> List<Pattern> fails nothing {
   strides = factoring.factors.map(factor => stride_of(factor.polynomial))
   order = List.filled_by(strides.size, at => Int(at)).sorted_by(at => strides[at])
   var steps = List<Step>(), common_stride = 0

@@ -1,5 +1,5 @@
 import ./factoring { factor_totals }
-import ./helpers { SmallDie, dice_of }
+import ./helpers { SmallDie, dice_of, every_roll }
 
 fn labels_from(original: Str, faces: Int, width: Int) -> List<List<Int>> {
   patterns = find_patterns(factor_totals(dice_of(original)), [faces], width)
@@ -70,4 +70,29 @@ test "pruning keeps an unsplit factor whose negative term only later factors men
   for label, count in counts { labels.grow_by(count, label) }
   expect find_patterns(factor_totals([labels]), [32], width: 12)
     .any(found => found.labels == labels)
+}
+
+type CoinCount = Int where 1 <= it <= 14
+
+// Coins that show 0 and an odd prime p have the factors 1 + x and 1 - x + ... + x^(p - 1). Powers
+// of the second soon outgrow 64 bits, and make a die just when there's a 1 + x for each.
+test "patterns don't depend on how large a part of their product gets" (
+  coins: CoinCount,
+  is_reversed: Bool,
+) {
+  set_time_limit(120s)
+  prime = each(3, 31, 101)
+  var factoring = factor_totals(dice_of("{coins}x0,{prime}"))
+  if is_reversed { factoring.factors.reverse() }
+
+  var expected = List<List<Int>>()
+  for wide in 0..=coins {
+    for narrow in 0..=coins - wide {
+      dice: List<Die> = dice_of("0,{prime} ".repeat(wide) + "0,1 ".repeat(narrow))
+      expected.push(every_roll(dice).map(roll => roll.sum()).sorted())
+    }
+  }
+
+  patterns = find_patterns(factoring, [2.pow(coins)], width: coins * prime)
+  expect patterns.map(pattern => pattern.labels).sorted() == expected.sorted()
 }
