@@ -1,10 +1,10 @@
-import ./polynomial { divide, multiply }
+import ./polynomial { divide, wrapping_multiply }
 
 test "over the divisors of n, they multiply to 1 + x + ... + x^(n - 1)" {
   for number in 2..=210 {
     var product: Polynomial = [1]
     for order in 2..=number {
-      if number % order == 0 { product = multiply(product, cyclotomic(order)) }
+      if number % order == 0 { product = wrapping_multiply(product, cyclotomic(order)) }
     }
 
     expect product == List.filled(number, 1)
@@ -42,7 +42,7 @@ test "a factor is a candidate beside a wide, lopsided one" (
 ) {
   var lopsided = List.filled(gap + 1, 0)
   (lopsided[0], lopsided[gap]) = (low, high)
-  expect candidate_orders(multiply(cyclotomic(order), lopsided)).has(order)
+  expect candidate_orders(wrapping_multiply(cyclotomic(order), lopsided)).has(order)
 }
 
 // Factoring this die is too slow for a test, but it has the most terms for rounding to add up over.

@@ -1,5 +1,5 @@
 import ./helpers { SmallDie, dice_of }
-import ./polynomial { multiply }
+import ./polynomial { wrapping_multiply }
 import ./totals { Totals, count_totals }
 
 fn kinds_and_powers(text: Str) -> (List<Kind>, Powers) {
@@ -23,7 +23,7 @@ test "the factors multiply back to the totals" (a: SmallDie, b: SmallDie) {
   factoring = factor_totals(set)
   var product: Polynomial = [factoring.repeats]
   for at, factor in factoring.factors {
-    for _ in 0..factoring.powers[at] { product = multiply(product, factor.polynomial) }
+    for _ in 0..factoring.powers[at] { product = wrapping_multiply(product, factor.polynomial) }
     match factor.kind {
       :cyclotomic(order) => expect factor.polynomial == cyclotomic(order)
       :unsplit => for order in 2..60 { expect divide(factor.polynomial, cyclotomic(order)) is none }

@@ -1,7 +1,7 @@
 // Finds the products of factors that could be one die.
 import ./dice { Die }
 import ./factoring { Factoring, Powers }
-import ./polynomial { Polynomial, degree, multiply, terms }
+import ./polynomial { Polynomial, degree, terms, wrapping_multiply }
 
 // A product with no negative coefficient, as the fewest faces that show it, counting from 0.
 pub data Pattern { powers: Powers, labels: List<Int> }
@@ -16,7 +16,8 @@ pub fn Pattern.on_blank(self, faces: Int) -> Die {
 }
 
 // Every pattern that fits a blank of one of these shapes, with its labels at most `width` apart.
-pub fn find_patterns(factoring: Factoring, shapes: [Int], width: Int) -> List<Pattern> fails nothing {
+pub fn find_patterns(factoring: Factoring, shapes: [Int], width: Int) -> List<Pattern>
+    fails nothing {
   strides = factoring.factors.map(factor => stride_of(factor.polynomial))
   order = List.filled_by(strides.size, at => Int(at)).sorted_by(at => strides[at])
   var steps = List<Step>(), common_stride = 0
@@ -49,9 +50,10 @@ type Search {
 }
 
 // `product` is made of the earlier steps' factors. A negative coefficient doesn't rule it out,
-// since a later factor may cancel that. But its weight and its degree can only grow.
+// since a later factor may cancel that. But its weight and its degree can only grow. Its
+// coefficients may wrap, so only look at numbers that are small in any product that leads to a die.
 fn Search.extend(edit self, steps: [Step], take product: Polynomial, take weight: Int) {
-  step = steps.first() else return @keep_if_die(product)
+  step = steps.first() else return @keep_if_die(product, weight)
   factor = @factoring.factors[step.factor]
   if not may_become_die(product, step.stride) { return }
   for power in 0..=@factoring.powers[step.factor] {
@@ -59,7 +61,7 @@ fn Search.extend(edit self, steps: [Step], take product: Polynomial, take weight
       weight *= factor.weight()
       if not @shapes.any(faces => faces % weight == 0) { return }
       if degree(product) + degree(factor.polynomial) > @width { return }
-      product = multiply(product, factor.polynomial)
+      product = wrapping_multiply(product, factor.polynomial)
     }
 
     @powers[step.factor] = power
@@ -69,15 +71,16 @@ fn Search.extend(edit self, steps: [Step], take product: Polynomial, take weight
 
 // Call every nth coefficient a strand. A polynomial in x^n multiplies each strand by itself. A
 // factor's first term, last term and sum are all positive, so it can't change the sign of a
-// strand's, and in a die those are positive unless the strand is empty.
+// strand's, and in a die those are positive unless the strand is empty. Nor can it shrink them, so
+// on the way to a die they're never above its number of faces, and wrapping leaves them exact.
 fn may_become_die(product: Polynomial, stride: Int) -> Bool {
   for strand in 0..min(stride, product.size) {
-    var first = 0, last = 0, sum: i128 = 0
+    var first = 0, last = 0, sum = 0
     for power in strand..product.size by stride {
       if product[power] == 0 { continue }
       last = product[power]
       if first == 0 { first = last }
-      sum += last
+      sum = sum +% last
     }
 
     if first != 0 and (first < 0 or last < 0 or sum <= 0) { return false }
@@ -86,8 +89,8 @@ fn may_become_die(product: Polynomial, stride: Int) -> Bool {
   true
 }
 
-fn Search.keep_if_die(edit self, product: Polynomial) {
-  if product.any(count => count < 0) { return }
+fn Search.keep_if_die(edit self, product: Polynomial, weight: Int) {
+  if product.any(count => count < 0 or count > weight) { return }
   labels = terms(product).flat_map(term => List.filled(term.coefficient, term.power))
   @found.push(Pattern { powers: @powers, labels })
 }

@@ -26,7 +26,7 @@ fn every_product(factoring: Factoring) -> List<Polynomial> {
   for at, factor in factoring.factors {
     var latest = copy products
     for _ in 0..factoring.powers[at] {
-      latest = latest.map(product => multiply(product, factor.polynomial))
+      latest = latest.map(product => wrapping_multiply(product, factor.polynomial))
       products.extend(latest)
     }
   }

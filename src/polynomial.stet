@@ -6,13 +6,14 @@ pub type Polynomial = List<Int> where it.size >= 1
 
 pub fn degree(polynomial: Polynomial) -> Int { polynomial.size - 1 }
 
-// This skips the zeros of `factor`, so pass the sparser one there.
-pub fn multiply(polynomial: Polynomial, factor: Polynomial) -> Polynomial {
+// Each coefficient is kept modulo 2^64. So one that fits in an Int is exact, even if an earlier
+// product's didn't. This skips the zeros of `factor`, so pass the sparser one there.
+pub fn wrapping_multiply(polynomial: Polynomial, factor: Polynomial) -> Polynomial {
   var product = List.filled(polynomial.size + degree(factor), 0)
   for shift, scale in factor {
     if scale == 0 { continue }
     for power, coefficient in polynomial {
-      add_product(edit product[shift + power], coefficient, scale)
+      product[shift + power] = product[shift + power] +% coefficient *% scale
     }
   }
 

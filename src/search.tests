@@ -2,7 +2,7 @@ import ./draws { draw }
 import ./factoring { factor_totals }
 import ./helpers { SmallDie, dice_of, rolls_alike }
 import ./model { every_new_set, rising_lists }
-import ./polynomial { Polynomial, multiply }
+import ./polynomial { Polynomial, wrapping_multiply }
 
 fn request_for(original: Str, blanks: [(Int, Int)], count: Int, min: Int, max: Int?) -> Request {
   Request { original: dice_of(original), blanks: Map.of_pairs(blanks), count, min, max }
@@ -124,7 +124,7 @@ fn keeps_unsplit_whole(set: [Die], original: [Die]) -> Bool {
   for part in parts {
     shares = shares.flat_map(share => List.filled_by(set.size, at => {
       var larger = copy share
-      larger[at] = multiply(share[at], part)
+      larger[at] = wrapping_multiply(share[at], part)
       larger
     }))
   }
