@@ -70,3 +70,9 @@ test "finds every cyclotomic factor of a wide, lopsided die" (
 test "finds a factor that a wide die has several times" {
   expect kinds_and_powers("0,4096,4096,4096,8192,8192,8192,12288") == ([:cyclotomic(8192)], [3])
 }
+
+test "a die with small factors isn't refused for what's left partway through dividing them out" {
+  set_time_limit(120s)
+  expect factor_totals(dice_of("0,15015,15015,15015,30030,30030,30030,45045")).powers
+    == List.filled(32, 3)
+}
