@@ -1,4 +1,4 @@
-import ./helpers { SmallDie, dice_of }
+import ./helpers { SmallDie, dice_of, every_roll }
 import ./polynomial { wrapping_multiply }
 import ./totals { Totals, count_totals }
 
@@ -75,4 +75,18 @@ test "a die with small factors isn't refused for what's left partway through div
   set_time_limit(120s)
   expect factor_totals(dice_of("0,15015,15015,15015,30030,30030,30030,45045")).powers
     == List.filled(32, 3)
+}
+
+type Copies = Int where 1 <= it <= 14
+
+test "a die that stands for many coins has just their factors" (copies: Copies, other: Step) {
+  set_time_limit(120s)
+  steps = List.filled(copies, each(1, 15, 101, 105)) + [Int(other)]
+  die: Die = every_roll(steps.map(step => [0, step])).map(roll => roll.sum()).sorted()
+  expected = steps.flat_map(step => orders_of_even_die(2, step))
+  factoring = factor_totals([die])
+  expect Set.of(factoring.factors.map(factor => factor.kind)) == Set.of(expected)
+  for at, factor in factoring.factors {
+    expect factoring.powers[at] == expected.count(kind => kind == factor.kind)
+  }
 }
