@@ -70,12 +70,20 @@ fn factor_die(die: Die) -> List<Factor> {
   repeats = common_divisor(counts)
   var rest: Polynomial = counts.map(count => count / repeats)
   var factors = List<Factor>()
-  for order in candidate_orders(rest) {
-    polynomial = cyclotomic(order)
-    loop {
-      rest = divide(rest, polynomial) else break
+
+  // Each round takes out one copy of each factor. Taking all copies of one first would leave a high
+  // power of the others, whose coefficients can outgrow 64 bits.
+  var orders = candidate_orders(rest)
+  while not orders.is_empty() {
+    var divided = List<Int>()
+    for order in orders {
+      polynomial = cyclotomic(order)
+      rest = divide(rest, polynomial) else continue
       factors.push(Factor { kind: :cyclotomic(order), polynomial })
+      divided.push(order)
     }
+
+    orders = divided
   }
 
   if degree(rest) > 0 { factors.push(Factor { kind: :unsplit, polynomial: rest }) }
