@@ -57,3 +57,9 @@ expect_text err 'too large'
 
 expect_exit 0 "$PROGRAM" --help
 expect_text out usage
+
+# A report that's lost to a full disk mustn't pass for an answer.
+to_full_disk() { "$PROGRAM" "$@" > /dev/full; }
+
+expect_exit 101 to_full_disk 2d6 --max 7
+expect_text err 'output'
