@@ -89,6 +89,9 @@ fn run(options: Options) -> u8 {
       and identical(found, offers)
   }
 
+  // Console.print would hide a write that failed.
+  claim never uses Console
+
   request = read_request(options)
   factoring = factor_totals(request.original)
   Console.print(report.describe_original(request.original))

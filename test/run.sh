@@ -61,5 +61,7 @@ expect_text out usage
 # A report that's lost to a full disk mustn't pass for an answer.
 to_full_disk() { "$PROGRAM" "$@" > /dev/full; }
 
-expect_exit 101 to_full_disk 2d6 --max 7
-expect_text err 'output'
+for options in '' '--min 0 --limit 1' '--max 7' '--shapes 1d6' '--count 3' '--max 5' '--shapes d8'; do
+  expect_exit 101 to_full_disk 2d6 $options
+  expect_text err 'output'
+done
