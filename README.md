@@ -44,7 +44,7 @@ Write the original dice as `d6`, `2d6`, `0..9`, a list of faces such as `1,2,2,3
     tmp/redice d20 --shapes d4,d10 --count 2 --min 0 # two dice in place of one
     tmp/redice 1,1,2,4 d4                            # leaves a factor unsplit, and says so
 
-It exits with 0 if it found a new set, 1 if it found none, and 2 if it refused the request.
+It exits with 0 if it found a new set, 1 if it found none, 2 if it refused the request, and 101 if the report couldn't be written.
 
 Numbers that you enter go up to a million either side of 0. Counts are exact in 64 bits, which is enough for 24d6 or 9d100, and a request that needs more is refused. Usual game dice take under a second, but the search grows quickly with the number of different factors: 3d120 takes seconds, and 10d60, d1000000 or even the two faces `0,15015` are too slow to wait for.
 

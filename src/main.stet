@@ -76,6 +76,9 @@ fn read_request(options: Options) -> Request {
   Request { original, blanks, count, min: floor, max: options.max }
 }
 
+// Writes the line at once, since the search that follows may take a while.
+fn print(line: Str) { io.with_stdout(add => add("{line}\n")) }
+
 fn run(options: Options) -> u8 {
   // The offers are judged by the request that was read, and the search is asked for enough of them
   // to tell whether the limit leaves any out.
@@ -90,22 +93,21 @@ fn run(options: Options) -> u8 {
   }
 
   // Console.print would hide a write that failed.
-  claim never uses Console
+  claim never uses Console except [io.with_stdout]
 
   request = read_request(options)
   factoring = factor_totals(request.original)
-  Console.print(report.describe_original(request.original))
-  Console.print(report.describe_factoring(request.original, factoring))
-  Console.print(report.describe_request(request))
-  _ = Stdout.flush()  // The search may take a while.
+  print(report.describe_original(request.original))
+  print(report.describe_factoring(request.original, factoring))
+  print(report.describe_request(request))
 
   offers = find_offers(request, factoring, wanted: options.limit + 1)
   if offers.sets.is_empty() {
-    Console.print(report.explain_no_sets(request, find_obstacle(request, factoring)))
+    print(report.explain_no_sets(request, find_obstacle(request, factoring)))
     return 1
   }
 
-  Console.print(report.describe_offers(offers, options.limit))
+  print(report.describe_offers(offers, options.limit))
   0
 }
 
@@ -118,6 +120,7 @@ fn main() -> u8 {
         2,
         "redice: these dice need counts too large for 64 bits. Try fewer or smaller dice",
       )
+      io.Error(lost) => io.report(101, "redice: output was lost: {lost}")
     }
   }
 }
