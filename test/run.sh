@@ -65,3 +65,7 @@ for options in '' '--min 0 --limit 1' '--max 7' '--shapes 1d6' '--count 3' '--ma
   expect_exit 101 to_full_disk 2d6 $options
   expect_text err 'output'
 done
+
+# Keeping to the usual numbers leaves few ways to share the factors out, and they're hard to find.
+expect_exit 1 timeout 10 "$PROGRAM" 9d100 --max 100
+expect_text out 'Found no new set'
