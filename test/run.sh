@@ -67,5 +67,13 @@ for options in '' '--min 0 --limit 1' '--max 7' '--shapes 1d6' '--count 3' '--ma
 done
 
 # Keeping to the usual numbers leaves few ways to share the factors out, and they're hard to find.
-expect_exit 1 timeout 10 "$PROGRAM" 9d100 --max 100
-expect_text out 'Found no new set'
+# Each of these is the most dice of a usual shape, and the lowest --max that allows a new set.
+for pair in 31d4:5 24d6:8 20d8:9 18d10:14 17d12:13 14d20:21 12d30:32 9d100:101; do
+  dice=${pair%:*}
+  enough=${pair#*:}
+  expect_exit 0 timeout 5 "$PROGRAM" "$dice" --max "$enough"
+  for top in $(seq "${dice#*d}" $((enough - 1))); do
+    expect_exit 1 timeout 5 "$PROGRAM" "$dice" --max "$top"
+    expect_text out 'Found no new set'
+  done
+done
