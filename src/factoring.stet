@@ -29,6 +29,13 @@ pub fn Factoring.weight(self) -> Int {
   weight
 }
 
+// How far the highest total is above the lowest.
+pub fn Factoring.width(self) -> Int {
+  var width = 0
+  for at, factor in @factors { width += degree(factor.polynomial) * @powers[at] }
+  width
+}
+
 pub fn factor_totals(original: [Die]) -> Factoring {
   factors_by_die = original.map(die => factor_die(die))
   all_copies = factors_by_die.flat_map(copies => copies)

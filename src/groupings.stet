@@ -16,24 +16,33 @@ pub fn for_each_grouping<E>(
 
   var positions = Map<Powers, Int>()
   for at, pattern in patterns { positions[pattern.powers] = at }
-  var search = Search { patterns, positions, shapes }
-  _ = search.share(factoring.powers, factoring.weight(), visit)
+  widest = patterns.map(pattern => pattern.width()).max() else panic("1 is always a pattern")
+  var search = Search { patterns, positions, widest, shapes }
+  _ = search.share(factoring.powers, factoring.weight(), factoring.width(), visit)
 }
 
 type Search {
   patterns: [Pattern],
   positions: Map<Powers, Int>,
+  widest: Int,
   shapes: [Int],
   chosen: List<Int> = [],  // The position of each blank's pattern, so far.
   // For a blank and the factors left, a position from which on no pattern leads anywhere.
   dead_ends: Map<(Int, Powers), Int> = Map(),
 }
 
-// Shares out the factors that are `left`, which have this weight. Returns whether there was any
-// way.
-fn Search.share<E>(edit self, left: Powers, weight: Int, visit: fn([Die]) fails E) -> Bool {
+// Shares out the factors that are `left`, which have this weight and width. Returns whether there
+// was any way.
+fn Search.share<E>(
+  edit self,
+  left: Powers,
+  weight: Int,
+  width: Int,
+  visit: fn([Die]) fails E,
+) -> Bool {
   blank: Int = @chosen.size
   faces = @shapes[blank]
+  if width > (@shapes.size - blank) * @widest { return false }
 
   // Blanks of one shape take patterns in order, so that swapping two doesn't make a new grouping.
   first = if blank > 0 and @shapes[blank - 1] == faces { @chosen[blank - 1] } else { 0 }
@@ -54,7 +63,7 @@ fn Search.share<E>(edit self, left: Powers, weight: Int, visit: fn([Die]) fails 
 
     others = List.filled_by(left.size, factor => left[factor] - pattern.powers[factor])
     @chosen.push(at)
-    if @share(others, other_weight, visit) { found = true }
+    if @share(others, other_weight, width - pattern.width(), visit) { found = true }
     @chosen.truncate(blank)
   }
 

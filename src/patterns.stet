@@ -7,6 +7,7 @@ import ./polynomial { Polynomial, degree, terms, wrapping_multiply }
 pub data Pattern { powers: Powers, labels: List<Int> }
 
 pub fn Pattern.weight(self) -> Int { @labels.size }
+pub fn Pattern.width(self) -> Int { @labels[@labels.size - 1] }
 
 // A larger blank shows each of the labels several times, which leaves their chances alone.
 pub fn Pattern.on_blank(self, faces: Int) -> Die {
