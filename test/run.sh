@@ -77,3 +77,10 @@ for pair in 31d4:5 24d6:8 20d8:9 18d10:14 17d12:13 14d20:21 12d30:32 9d100:101; 
     expect_text out 'Found no new set'
   done
 done
+
+# A box may have as many shapes as fit on a command line.
+shapes=$(seq -f 'd%g' 2 150000 | xargs -n 10000 | tr ' ' , | sed 's/^/--shapes /')
+expect_exit 0 "$PROGRAM" 2d6 $shapes
+expect_text out 'Stopped at 20 sets'
+expect_exit 1 timeout 20 "$PROGRAM" 2d101 3d103 --count 1 $shapes
+expect_text out 'multiply to a multiple of'
