@@ -27,6 +27,10 @@ fn Search.choose<E>(
   take weight: Int,
   visit: fn([Int]) fails E,
 ) -> Bool {
+  // This is never deeper than a set has dice, however many shapes there are.
+  claim terminates
+  decreases count
+
   if count == 0 {
     if weight == 1 { visit(chosen) }
     return weight == 1
