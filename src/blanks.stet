@@ -16,15 +16,19 @@ pub fn for_each_choice<E>(
 // The part of `weight` that other dice have to supply, beside one with this many faces.
 pub fn weight_left(weight: Int, faces: Int) -> Int { weight / weight.gcd(faces) }
 
-type Search { blanks: read Map<Int, Int>, dead_ends: Set<(Int, Int, Int)> = Set() }
+type Search {
+  blanks: read Map<Int, Int>,
+  // For a count and a weight, how many of the smallest shapes are known to lead nowhere.
+  dead_ends: Map<(Int, Int), Int> = Map(),
+}
 
 // Adds `count` blanks of these shapes to those chosen. Returns whether there was any way to.
 fn Search.choose<E>(
   edit self,
   shapes: [Int],
-  take chosen: List<Int>,
+  chosen: [Int],
   count: Int,
-  take weight: Int,
+  weight: Int,
   visit: fn([Int]) fails E,
 ) -> Bool {
   // This is never deeper than a set has dice, however many shapes there are.
@@ -36,17 +40,18 @@ fn Search.choose<E>(
     return weight == 1
   }
 
-  largest = shapes.last() else return false
-  state = (Int(shapes.size), count, weight)
-  if @dead_ends.has(state) { return false }
-
   var found = false
-  for used in 0..=min(count, @blanks[largest]) {
-    if @choose(shapes[..shapes.size - 1], copy chosen, count - used, weight, visit) { found = true }
-    chosen.insert(0, largest)
-    weight = weight_left(weight, largest)
+  for at in (@dead_ends.get((count, weight)) else 0)..shapes.size {
+    largest = shapes[at]
+    var longer = copy chosen, left = weight
+    for used in 1..=min(count, @blanks[largest]) {
+      longer.insert(0, largest)
+      left = weight_left(left, largest)
+      if @choose(shapes[..at], longer, count - used, left, visit) { found = true }
+    }
+
+    if not found { @dead_ends[(count, weight)] = at + 1 }
   }
 
-  if not found { @dead_ends.add(state) }
   found
 }

@@ -40,6 +40,9 @@ fn Search.share<E>(
   width: Int,
   visit: fn([Die]) fails E,
 ) -> Bool {
+  claim if succeeds { @chosen.size == old @chosen.size }
+  decreases @shapes.size - @chosen.size
+
   blank: Int = @chosen.size
   faces = @shapes[blank]
   if width > (@shapes.size - blank) * @widest { return false }

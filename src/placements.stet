@@ -17,6 +17,8 @@ type Search { dice: List<Die>, floor: Int, ceiling: Int }
 
 // The first dice count from `starts`, and the starts of the rest have to add up to `left`.
 fn Search.place<E>(self, starts: [Int], left: Int, visit: fn([Die]) fails E) {
+  decreases @dice.size - starts.size
+
   if starts.size == @dice.size {
     return visit(List.filled_by(starts.size, at => raised(@dice[at], starts[at])))
   }
