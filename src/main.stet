@@ -90,6 +90,23 @@ fn run(options: Options) -> u8 {
       and last find_offers(_, _, wanted) returned found
       and wanted > limit
       and identical(found, offers)
+      and not offers.sets.is_empty()
+  }
+
+  // The member is told that there's no set only if the search found none for that request.
+  claim before report.explain_no_sets(explained, _) {
+    last read_request(read) returned request
+      and identical(read, options)
+      and identical(explained, request)
+      and last find_offers(_, _, _) returned found
+      and identical(found.request, request)
+      and found.sets.is_empty()
+  }
+
+  // Exit code 0 comes with a list of sets, and 1 with the news that there's none.
+  claim if succeeds {
+    (result == 0 and report.describe_offers returned _)
+      or (result == 1 and report.explain_no_sets returned _)
   }
 
   // Console.print would hide a write that failed.
