@@ -46,7 +46,9 @@ Write the original dice as `d6`, `2d6`, `0..9`, a list of faces such as `1,2,2,3
 
 It exits with 0 if it found a new set, 1 if it found none, 2 if it refused the request, and 101 if the report couldn't be written.
 
-Numbers that you enter go up to a million either side of 0. Counts are exact in 64 bits, which is enough for 24d6 or 9d100, and a request that needs more is refused. Usual game dice take under a second, but the search grows quickly with the number of different factors: 3d120 takes seconds, and 10d60, d1000000 or even the two faces `0,15015` are too slow to wait for.
+Numbers that you enter go up to a million either side of 0. Counts are exact in 64 bits, which is enough for 24d6 or 9d100. A request is refused if the original dice have more rolls than that, or a new set does, as with `24d6 --shapes d6,d12`.
+
+Usual game dice take under a second, but the search grows quickly with the number of factors: 3d120 takes seconds, and 10d60, d720 or even the two faces `0,3465` are too slow to wait for. So is factoring a die with tens of thousands of faces, or searching for dozens of dice from many shapes when there's no set.
 
 ## What's proved, and what's tested
 **The offers.** The search isn't proved. Each set that it finds is **checked on every run**, and one that failed would stop the program before any set was printed. It's **proved** that a set can only get into the list of offers if:
@@ -63,6 +65,7 @@ These are **proved** too, each as far as it says:
 | The offers are judged by the request that was read from your command line. | Reading it correctly. |
 | The report's text has the first offers, as many as `--limit` allows, each under its number. The shapes and numbers there are exactly that set's dice. | The layout, the rest of the text, and sending it to the terminal. |
 | The text ends with the "Stopped" line if there are more offers than the limit, and with the "Found" line if not. The search is asked for more sets than the limit. | That the search finds the extra set if there is one, and the wording of the two lines. |
+| The report that there's no set is made only if there are no offers for your request. A run that gets to the end returns 0 with a list of sets, or 1 with that report. | That the search found every set, and the exit codes of a refusal or of lost output. |
 | If the program decides that there are too few blanks, that `--min` is too high or that `--max` is too low, then no dice at all meet your request. | That the reason printed is a true one. The fourth reason, that the faces can't multiply to a multiple of some number, is only tested. |
 | The fractions worked out for doubles, "all alike" and "at least one 1" are exact, for any dice. | Printing them under the right set, their percentages, and "up" or "down". |
 

@@ -62,7 +62,8 @@ pub fn describe_offers(offers: Offers, limit: Int) -> Text {
   require limit >= 1
   spec sets = offers.sets.keys()
 
-  // The report lists the first offers, as many as the limit allows, and no other dice.
+  // The report has the first offers, as many as the limit allows, and no other set goes through
+  // `describe_dice`. What else is in the text is only tested.
   claim if succeeds {
     every at in 0..min(limit, sets.size) {
       result.contains("Set {at + 1}\n{describe_dice(sets[at])}")
