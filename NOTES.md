@@ -1,12 +1,7 @@
 # Notes
 
 ## Open questions about the spec
-- **How many dice does a new set have?** The spec doesn't say. It has as many as the original, unless `--count` says otherwise.
-- **Is an available shape one blank, or a supply?** `d12` is taken as a supply, and `1d12` as one blank.
-- **Must a new set have as many rolls as the original?** No: the spec asks for the same probabilities, so a d12 that shows 1 to 6 twice may stand in for a d6.
-- **Should a factor that isn't cyclotomic be split further?** It isn't. It moves between dice whole, and the report says that sets may be missing because of it.
-- **Should a new set with too many rolls for 64 bits be skipped?** It isn't: if the search reaches one, the whole request is refused. So `24d6` has 12 sets, but `24d6 --shapes d6,d12` prints none. It could instead list the sets that fit and say that others were left out, or count with larger numbers.
-- **Should a very long search give up?** It doesn't: it prints the factors, and then nothing until it's done, which for `0,3465` or `10d60` is too long to wait. It could instead stop after a set amount of work and say that the list is incomplete.
+- **Should a copy with too many rolls refuse a request that has `--distinct`?** It doesn't if it only repeats a set on larger blanks, since the search never goes there. So `39d3 --shapes d3,d6 --min 0` is refused, and with `--distinct` it lists sets. Any other set with too many rolls refuses the request, even one that might have failed `--keep`.
 
 ## Rules that must always hold
 1. Every set that I'm offered rolls each total with exactly the chance that my original dice do.
@@ -14,16 +9,29 @@
 3. No number is outside the limits that I gave.
 4. I never see the same set twice, with its dice or its faces in another order.
 5. I'm told about every factor that was left unsplit.
-6. Unless I'm told that a factor was left unsplit or that the list was cut short, no set is missing.
+6. Unless I'm told that a factor was left unsplit or that the list was cut short, no set that passes my options is missing.
 7. The chances that I'm shown for doubles and other side effects are exact.
 8. If I'm told "No set exists", none does, even with an unsplit factor, and the reason that I'm given is true.
-9. I'm told "Stopped" if my limit left a set out, and "Found" only if it left none out.
+9. I'm told "Stopped" if my limit left out a set that passes, and "Found" only if it left none out.
 10. If my report couldn't be written, I'm told so, and the exit code isn't that of an answer.
+11. I'm shown exactly the sets of the full list that pass my options: never one that fails, and none is left out unless I'm told "Stopped". The full list is the one without `--keep`, `--within` and `--distinct`, and with no limit.
+12. With `--distinct`, no set that I'm shown is a copy of another, or of my original.
+13. The `--within` that I'm told I need shows a set, and a tenth less shows none.
 
 ## Other rules that a user would notice
+- A shape with no quantity, such as `d12`, is a supply, and `1d12` is one blank.
+- A new set needn't have as many rolls as the original, so a d12 that shows 1 to 6 twice may stand in for a d6.
+- A factor that isn't cyclotomic is never split. It moves between dice whole.
+- If the search reaches a new set with too many rolls for 64 bits, the whole request is refused.
+- A long search doesn't give up. It prints the factors, and then nothing until it's done.
 - The original set is never offered, and needn't fit the blanks or the limits.
-- "Doubles" means that at least two dice show the same number. It's shown if either set has two dice or more, and "all alike" if either has three or more. One die alone never rolls either.
+- "Doubles" means that at least two dice show the same number. It's shown if either set has two dice or more, and "all alike" if either has three or more. An effect that `--keep` names is always shown. One die alone never rolls either.
 - Each grouping of the factors is listed once, smaller blanks first, before the sets that only raise one of its dice and lower another.
+- Narrowed sets keep the full list's order, and are numbered from 1. Of sets that are copies of each other, `--distinct` shows the one with the fewest faces in all, and on a tie the earliest.
+- `--keep` may be repeated, and a name given twice counts once. `--within` is refused without it, even as `--within 0`.
+- `--within` is written as digits, with at most one after a point: `2` and `0.5`, but not `.5` or `2.50`.
+- The "New sets" line names what's kept, a `--within` above 0, and "without copies".
+- If nothing passes, the last line gives the first of these that's true: the full list is empty, it has only copies of the original and `--distinct` was given, or a set needs a larger `--within`.
 - A die with the same number on every face is a valid die.
 - A die has at least two faces.
 - A shape that's named twice has its quantities added.
