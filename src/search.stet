@@ -55,12 +55,11 @@ pub fn find_offers(request: Request, factoring: Factoring, wanted: Int) -> Offer
 
   var offers = Offers.new(request)
   if find_obstacle(request, factoring) is not none { return offers }
-  for set in find_sets(request, factoring, wanted) { offers.propose(set) }
+  propose_sets(edit offers, request, factoring, wanted) catch Enough(_) {}
   offers
 }
 
-// The original is among these sets, and doesn't count toward `wanted`.
-fn find_sets(request: Request, factoring: Factoring, wanted: Int) -> List<List<Die>> {
+fn propose_sets(edit offers: Offers, request: Request, factoring: Factoring, wanted: Int) {
   low = factoring.lowest_total
   ceiling = request.max else (highest_total(request.original) - (request.count - 1) * request.min)
 
@@ -69,33 +68,28 @@ fn find_sets(request: Request, factoring: Factoring, wanted: Int) -> List<List<D
   var patterns = find_patterns(factoring, request.blanks.keys(), ceiling - request.min)
   patterns.sort_by(pattern => (-pattern.weight(), strangeness(pattern, factoring)))
 
-  // Unsplit factors may have a part in common, so two groupings can still make the same dice.
-  var sets = Set.of([request.original.sorted()]), groupings = List<List<Die>>()
-  {
-    for_each_choice(request.blanks, request.count, factoring.weight(), shapes => {
-      for_each_grouping(factoring, patterns, shapes, grouping => {
-        groupings.push(grouping)
-        collect(edit sets, first_placement(grouping, low, request.min, ceiling), wanted)
-      })
+  var groupings = List<List<Die>>()
+  for_each_choice(request.blanks, request.count, factoring.weight(), shapes => {
+    for_each_grouping(factoring, patterns, shapes, grouping => {
+      groupings.push(grouping)
+      collect(edit offers, first_placement(grouping, low, request.min, ceiling), wanted)
     })
+  })
 
-    for grouping in groupings {
-      for_each_placement(
-        grouping,
-        low,
-        request.min,
-        ceiling,
-        set => collect(edit sets, set, wanted),
-      )
-    }
-  } catch Enough(_) {}
-
-  sets.keys()
+  for grouping in groupings {
+    for_each_placement(
+      grouping,
+      low,
+      request.min,
+      ceiling,
+      set => collect(edit offers, set, wanted),
+    )
+  }
 }
 
-fn collect(edit sets: Set<List<Die>>, set: [Die], wanted: Int) {
-  sets.add(set.sorted())
-  if sets.size > wanted { fail Enough {} }
+fn collect(edit offers: Offers, set: [Die], wanted: Int) {
+  offers.propose(set)
+  if offers.sets.size >= wanted { fail Enough {} }
 }
 
 type Placed { set: List<Die> }
