@@ -6,10 +6,11 @@ import ./dice { Die, highest, roll_count, rolls }
 // A fraction in its lowest terms.
 pub data Chance { ways: Int, rolls: Int } where 0 <= ways <= rolls and rolls >= 1
 
-pub table Effect | title: Str       | fewest_dice: Int {
-  doubles        | "doubles"        | 2
-  all_alike      | "all alike"      | 3
-  a_one          | "at least one 1" | 1
+// `word` is the name that --keep takes.
+pub table Effect | title: Str       | word: Str | fewest_dice: Int {
+  doubles        | "doubles"        | "doubles" | 2
+  all_alike      | "all alike"      | "alike"   | 3
+  a_one          | "at least one 1" | "ones"    | 1
 }
 
 // `roll` has the number that each die shows.

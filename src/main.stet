@@ -3,11 +3,13 @@ import cli
 import io
 import system
 import ./dice { Die, TooLarge, lowest, roll_count }
+import ./effects { Effect }
 import ./factoring { factor_totals }
 import ./notation { Label }
 import ./report
 import ./request { DiceCount, Request }
 import ./search { find_obstacle, find_offers }
+import ./tolerance { Tenths }
 
 // Finds new face numbers for dice that roll exactly the same totals.
 data Options {
@@ -16,13 +18,17 @@ data Options {
   count: DiceCount?,  // how many dice a new set has (default: as many as the original)
   min: Label?,  // the lowest number allowed on a face (default: 1, or the original's if lower)
   max: Label?,  // the highest number allowed on a face
+  keep: List<Text>,  // show only sets that keep these chances: any of doubles,alike,ones
+  within: Text?,  // let each kept chance differ by up to P percentage points (default: 0)
   limit: Limit = 20,  // print at most this many sets
 } where dice.size > 0, "name the original dice, as in: redice 2d6"
 
 // The search looks for one more than this, to learn whether the list was cut short.
 type Limit = Int where 1 <= it < Int.max_value(), "has to be at least 1, and below 2^63 - 1"
 
-Options is cli.Cli { dice as "DICE", shapes as "--shapes SHAPES" }
+Options is cli.Cli {
+  dice as "DICE", shapes as "--shapes SHAPES", keep as "--keep NAMES", within as "--within P"
+}
 
 type BadRequest { message: Text }
 
@@ -59,6 +65,30 @@ fn read_blanks(lists: [Text], count: DiceCount) -> Map<Int, Int> {
   blanks
 }
 
+// Returns each named effect once, in their usual order.
+fn read_keep(lists: [Text]) -> List<Effect> {
+  var named = List<Effect>()
+  for list in lists {
+    for word in list.split(',') {
+      effect = Effect.all.first_where(known => known.word == word.trim())
+        else fail BadRequest { message: "can't --keep \"{word}\": name doubles, alike or ones" }
+      named.push(effect)
+    }
+  }
+
+  Effect.all.filter(effect => named.has(effect))
+}
+
+fn read_within(options: Options) -> Tenths {
+  text = options.within else return 0
+  if options.keep.is_empty() {
+    fail BadRequest { message: "--within needs --keep, to say which chances it's for" }
+  }
+
+  notation.parse_points(text)
+    else fail BadRequest { message: "--within has to be from 0 to 100, with at most one decimal" }
+}
+
 fn read_request(options: Options) -> Request {
   original = read_original(options.dice)
   count = options.count else DiceCount(original.size)
@@ -73,7 +103,15 @@ fn read_request(options: Options) -> Request {
     fail BadRequest { message: "--max is below --min, which is {floor}" }
   }
 
-  Request { original, blanks, count, min: floor, max: options.max }
+  Request {
+    original,
+    blanks,
+    count,
+    min: floor,
+    max: options.max,
+    keep: read_keep(options.keep),
+    within: read_within(options),
+  }
 }
 
 // Writes the line at once, since the search that follows may take a while.
@@ -107,6 +145,7 @@ fn run(options: Options) -> u8 {
   claim if succeeds {
     (result == 0 and report.describe_offers returned _)
       or (result == 1 and report.explain_no_sets returned _)
+      or (result == 1 and report.explain_nearest returned _)
   }
 
   // Console.print would hide a write that failed.
@@ -120,7 +159,12 @@ fn run(options: Options) -> u8 {
 
   offers = find_offers(request, factoring, wanted: options.limit + 1)
   if offers.sets.is_empty() {
-    print(report.explain_no_sets(request, find_obstacle(request, factoring)))
+    if offers.nearest is some(needed) {
+      print(report.explain_nearest(needed))
+    } else {
+      print(report.explain_no_sets(request, find_obstacle(request, factoring)))
+    }
+
     return 1
   }
 

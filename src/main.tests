@@ -383,3 +383,112 @@ test "dice whose rolls can be counted aren't refused for what the search multipl
       == (1, "Found no new set. Try other --shapes, another --count or wider limits.")
   })
 }
+
+// Checks the report from its "New sets" line on. What comes before depends only on the original
+// dice, which are the first argument.
+fn expect_list(arguments: Str, exit_code: u8, expected: Str) {
+  with_tool(() => {
+    (opening, _) = run_command(arguments.cut(' ').0).stdout.cut_text("New sets")
+    expect run_command(arguments) == CommandResult { exit_code, stdout: "{opening}{expected}\n" }
+  })
+}
+
+test "--keep leaves the sets that keep a chance, and the limit counts only those" with scenarios {
+  expected = """
+    New sets of 2 dice from d6, numbered from 0 up, keeping doubles:
+
+    Set 1
+      d6    0 2 3 4 5 7
+      d6    2 3 3 4 4 5
+        doubles         1/6 (16.7%), as before
+        at least one 1  never, down from 11/36 (30.6%)
+
+    Found 1 new set, with exactly the original chance of every total.
+    """
+
+  expect_list("2d6 --min 0 --keep doubles --limit 1", exit_code: 0, expected)
+}
+
+test "--within includes a chance that's exactly that far off" with scenarios {
+  expected = """
+    New sets of 2 dice from d10, numbered from 0 up, keeping doubles within 2.0 points:
+
+    Set 1
+      d10   0 1 2 3 4 5 6 7 8 9
+      d10   2 3 4 5 6 7 8 9 10 11
+        doubles         2/25 (8.0%), down from 1/10 (10.0%)
+        at least one 1  1/10 (10.0%), down from 19/100 (19.0%)
+
+    Set 2
+      d10   0 2 4 5 6 7 8 9 11 13
+      d10   2 3 3 4 4 5 5 6 6 7
+        doubles         2/25 (8.0%), down from 1/10 (10.0%)
+        at least one 1  never, down from 19/100 (19.0%)
+
+    Found 2 new sets, with exactly the original chance of every total.
+    """
+
+  expect_list("2d10 --min 0 --keep doubles --within 2", exit_code: 0, expected)
+}
+
+test "kept effects are named in their usual order, and always shown" with scenarios {
+  expected = """
+    New sets of 2 dice from d4, d9, numbered from 1 up, keeping alike and ones within 2.8 points:
+
+    Set 1
+      d4    1 2 4 5
+      d9    1 2 3 3 4 5 5 6 7
+        doubles         5/36 (13.9%), down from 1/6 (16.7%)
+        all alike       5/36 (13.9%), down from 1/6 (16.7%)
+        at least one 1  1/3 (33.3%), up from 11/36 (30.6%)
+
+    Set 2
+      d4    1 4 4 7
+      d9    1 2 2 3 3 3 4 4 5
+        doubles         5/36 (13.9%), down from 1/6 (16.7%)
+        all alike       5/36 (13.9%), down from 1/6 (16.7%)
+        at least one 1  1/3 (33.3%), up from 11/36 (30.6%)
+
+    Found 2 new sets, with exactly the original chance of every total.
+    """
+
+  expect_list("2d6 --shapes d4,d9 --keep ones,alike --within 2.8", exit_code: 0, expected)
+}
+
+test "if no set is near enough, the report says what the nearest needs" with scenarios {
+  expected = """
+    New sets of 2 dice from d4, numbered from 1 up, keeping doubles within 6.2 points:
+
+    Found no set that keeps that. The nearest needs --within 6.3.
+    """
+
+  expect_list("2d4 --keep doubles --within 6.2", exit_code: 1, expected)
+}
+
+test "--keep may be repeated, and a name given twice counts once" with scenarios {
+  with_tool(() => {
+    printed = run_command("2d6 --min 0 --within 100 --keep ones,doubles --keep ones")
+    expect printed.stdout.contains(" up, keeping doubles and ones within 100.0 points:\n")
+    expect printed == run_command("2d6 --min 0 --within 100.0 --keep doubles,ones")
+    expect run_command("2d6 --keep ones --within 0") == run_command("2d6 --keep ones")
+  })
+}
+
+test "refuses a bad --keep or --within before any report, and names the option" with scenarios {
+  with_tool(() => {
+    for (names, bad) in [("twos", "twos"), ("", ""), ("ones,", ""), ("ones,a_one", "a_one")] {
+      expect run_command("2d6 --keep={names}")
+        == refusal("can't --keep \"{bad}\": name doubles, alike or ones")
+    }
+
+    for points in ["-1", "100.1", "2.55", "two"] {
+      expect run_command("2d6 --keep ones --within {points}")
+        == refusal("--within has to be from 0 to 100, with at most one decimal")
+    }
+
+    for points in ["2", "0"] {
+      expect run_command("2d6 --within {points}")
+        == refusal("--within needs --keep, to say which chances it's for")
+    }
+  })
+}

@@ -1,5 +1,6 @@
-// How a member writes dice on the command line.
+// How a member writes dice and tolerances on the command line.
 import ./dice { Die }
+import ./tolerance { Tenths }
 
 // A polynomial takes memory for every number between a die's lowest and highest, so a slip of the
 // finger is refused before it can fill the machine.
@@ -37,6 +38,14 @@ pub fn parse_shape(text: Str) -> (Quantity?, Int) {
   if faces < 2 { fail Mistake.too_few_faces }
   if quantity.is_empty() { return (none, faces) }
   (parse_quantity(quantity) catch :not_dice { fail Mistake.not_a_shape }, faces)
+}
+
+// Reads percentage points from 0 to 100, such as `2` or `5.6`.
+pub fn parse_points(text: Str) -> Tenths? {
+  (whole, decimals) = text.cut('.')
+  decimal = decimals else "0"
+  if whole.is_empty() or decimal.size != 1 { return none }
+  Tenths.of(try "{whole}{decimal}".parse_digits(10))
 }
 
 fn parse_faces(text: Str) -> Die {

@@ -25,3 +25,14 @@ test "reads a shape, with or without a quantity" {
   expect parse_shape(each("", "6", "dx", "twod6")) fails :not_a_shape
   expect parse_shape("d1") fails :too_few_faces
 }
+
+test "reads points with at most one decimal, from 0 to 100" {
+  (text, tenths) =
+    each(("0", 0), ("0.1", 1), ("2", 20), ("5.6", 56), ("100", 1000), ("100.0", 1000))
+  expect parse_points(text) == tenths
+}
+
+test "refuses other points" {
+  expect parse_points(each("100.1", "101", "-1", "-0.5", "99999999999999999999")) is none
+  expect parse_points(each("", ".", ".5", "2.", "2.55", "2.50", "2.x", "1e1", "+2", "2%")) is none
+}

@@ -1,10 +1,18 @@
 // The sets that a member is offered. The search only proposes them. The report prints from an
 // Offers, which can't hold a set that breaks a rule.
 import ./dice { Die, highest, lowest }
+import ./effects { Chance, Effect }
 import ./request { Request }
+import ./tolerance { Tenths, tolerance_needed }
 import ./totals { has_same_odds, same_odds }
 
-pub type Offers { pub readonly request: Request, pub readonly sets: Set<List<Die>> }
+pub type Offers {
+  pub readonly request: Request,
+  pub readonly sets: Set<List<Die>> = Set(),
+  // The least --within that would admit a set that's been turned down.
+  pub readonly nearest: Tenths? = none,
+  kept: List<(Effect, Chance)>,  // The original's chance of each effect that's to be kept.
+}
   claim every set in @sets { same_odds(set, @request.original) }
   claim every set in @sets { fits_blanks(set, @request) }
   claim every set in @sets { within_limits(set, @request) }
@@ -42,21 +50,34 @@ pub spec fn within_limits(set: [Die], request: Request) -> Bool {
   }
 }
 
-pub fn Offers.new(take request: Request) -> Offers { Offers { request, sets: Set() } }
+pub fn Offers.new(take request: Request) -> Offers {
+  kept = request.keep.map(effect => (effect, effect.chance(request.original)))
+  Offers { request, kept }
+}
 
-// Adds the set, unless it's the original or is already here.
+// Adds the set, unless it's the original, is already here, or moves a kept chance too far.
 pub fn Offers.propose(edit self, dice: [Die]) {
   claim identical(@request, old @request)
   claim every set in old @sets { @sets.has(set) }
-  claim if succeeds {
+  claim if succeeds and @request.keep.is_empty() {
     @sets.has(in_order(dice)) or is_permutation(dice, @request.original)
   }
 
   set = in_order(dice)
   if set == in_order(@request.original) or @sets.has(set) { return }
-  if not has_same_odds(set, @request.original) { panic("the search keeps every total's chance") }
-  if not can_be_made(set, @request) { panic("the search keeps to the blanks and the limits") }
-  @sets.add(set)
+  needed = tolerance_needed(set, @kept)
+  if needed <= @request.within {
+    check(set, @request)
+    @sets.add(set)
+  } else if not (@nearest is some(least) and least <= needed) {
+    check(set, @request)
+    @nearest = needed
+  }
+}
+
+fn check(set: [Die], request: Request) {
+  if not has_same_odds(set, request.original) { panic("the search keeps every total's chance") }
+  if not can_be_made(set, request) { panic("the search keeps to the blanks and the limits") }
 }
 
 fn in_order(dice: [Die]) -> List<Die> {

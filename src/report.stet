@@ -8,6 +8,7 @@ import ./offers { Offers }
 import ./polynomial { formula }
 import ./request { Request }
 import ./search { Obstacle, is_impossible }
+import ./tolerance { Tenths }
 import ./totals { count_totals }
 
 pub fn describe_original(original: [Die]) -> Text {
@@ -53,8 +54,24 @@ pub fn describe_request(request: Request) -> Text {
   })
 
   upper = if request.max is some(top) { "to {top}" } else { "up" }
-  "New sets of {dice_in_set(request)} from {shapes.join(", ")}, numbered from {request.min} {upper}:\n"
+  "New sets of {dice_in_set(request)} from {shapes.join(", ")}, numbered from {request.min} {upper}"
+    + "{describe_narrowing(request)}:\n"
 }
+
+fn describe_narrowing(request: Request) -> Text {
+  var text = ""
+  if not request.keep.is_empty() {
+    text.add(", keeping {request.keep.map(effect => effect.word).join(" and ")}")
+  }
+
+  if request.within > 0 {
+    text.add(" within {with_one_decimal(request.within)} points")
+  }
+
+  text
+}
+
+fn with_one_decimal(tenths: Int) -> Text { "{tenths / 10}.{tenths % 10}" }
 
 fn dice_in_set(request: Request) -> Text { request.count.with_noun("die", "dice") }
 
@@ -81,7 +98,8 @@ pub fn describe_offers(offers: Offers, limit: Int) -> Text {
 
   original = offers.request.original
   most_dice = max(Int(original.size), offers.request.count)
-  effects = Effect.all.filter(effect => effect.fewest_dice <= most_dice)
+  effects =
+    Effect.all.filter(effect => effect.fewest_dice <= most_dice or offers.request.keep.has(effect))
   before = effects.map(effect => (effect, effect.chance(original)))
 
   var text = ""
@@ -123,6 +141,10 @@ pub fn explain_no_sets(request: Request, obstacle: Obstacle?) -> Text {
     :wrong_shapes(weight) =>
       "the numbers of faces have to multiply to a multiple of {weight}. Try other --shapes."
   }
+}
+
+pub fn explain_nearest(needed: Tenths) -> Text {
+  "Found no set that keeps that. The nearest needs --within {with_one_decimal(needed)}."
 }
 
 // Dice that are alike share a line.
@@ -221,7 +243,7 @@ fn describe_chance(chance: Chance) -> Text {
   percent = match tenths {
     0 => "under 0.1"
     1000 => "over 99.9"
-    else => "{tenths / 10}.{tenths % 10}"
+    else => with_one_decimal(tenths)
   }
 
   "{chance.ways}/{chance.rolls} ({percent}%)"
