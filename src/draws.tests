@@ -2,6 +2,7 @@
 // numbers that few would have any set, so the mix is chosen here, and a test in main.tests checks
 // it.
 import random { Rng }
+import ./effects { Effect }
 import ./helpers { dice_of }
 import ./request { Request }
 
@@ -31,6 +32,25 @@ pub fn draw(seed: Int) -> Draw {
     drawn = draw_any(edit rng)
     if is_small_enough(drawn.request) { return drawn }
   }
+}
+
+// The request of `draw(seed)`, with options that narrow its list.
+pub fn draw_narrowed(seed: Int) -> Draw {
+  var drawn = draw(seed), rng = random.new(seed +% 1)
+  for (effect, word) in [(Effect.doubles, "doubles"), (:all_alike, "alike"), (:a_one, "ones")] {
+    if rng.chance(0.5) {
+      drawn.request.keep.push(effect)
+      drawn.arguments.add(" --keep {word}")
+    }
+  }
+
+  if not drawn.request.keep.is_empty() and rng.chance(0.5) {
+    tenths = rng.between(0, if rng.chance(0.8) { 100 } else { 1000 })
+    drawn.request.within = tenths
+    drawn.arguments.add(" --within {tenths / 10}.{tenths % 10}")
+  }
+
+  drawn
 }
 
 fn draw_any(edit rng: Rng) -> Draw {

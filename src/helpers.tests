@@ -48,3 +48,9 @@ pub fn happens(effect: Effect, roll: [Int]) -> Bool {
     :a_one => roll.has(1)
   }
 }
+
+// How many rolls the effect happens in, and how many there are.
+pub fn count_rolls(effect: Effect, set: [Die]) -> (Int, Int) {
+  rolls = every_roll(set)
+  (rolls.count(roll => happens(effect, roll)), rolls.size)
+}

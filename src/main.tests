@@ -1,10 +1,10 @@
 // These tests run the real main on a simulated machine.
 import server/scenarios { CommandResult, run_command }
 import ./cyclotomic { cyclotomic }
-import ./draws { Draw, draw }
+import ./draws { Draw, draw, draw_narrowed }
 import ./effects { Effect }
-import ./helpers { SmallDie, dice_of, every_roll, happens, rolls_alike }
-import ./model { every_choice_of_blanks, every_new_set, every_set, rolls_needed }
+import ./helpers { SmallDie, count_rolls, dice_of, every_roll, rolls_alike }
+import ./model { every_choice_of_blanks, every_new_set, every_set, is_near, rolls_needed }
 import ./polynomial { Polynomial, divide }
 import ./printout { Printout, Terms, read_factoring, read_printout }
 
@@ -267,12 +267,6 @@ test "drawn requests meet every reason" with scenarios {
   })
 }
 
-// How many rolls the effect happens in, and how many there are.
-fn count_rolls(effect: Effect, set: [Die]) -> (Int, Int) {
-  rolls = every_roll(set)
-  (rolls.count(roll => happens(effect, roll)), rolls.size)
-}
-
 // The text is "never", "always", or a fraction and a percentage, such as "1/9 (11.1%)".
 fn check_chance(text: Str, ways: Int, rolls: Int) {
   if ways == 0 or ways == rolls {
@@ -489,6 +483,69 @@ test "refuses a bad --keep or --within before any report, and names the option" 
     for points in ["2", "0"] {
       expect run_command("2d6 --within {points}")
         == refusal("--within needs --keep, to say which chances it's for")
+    }
+  })
+}
+
+// Narrows the printed full list by the model, and compares. Returns the report's last line.
+fn check_narrowed(seed: Int) -> Text {
+  narrowed = draw_narrowed(seed)
+  request = narrowed.request
+  full = printout_of("{draw(seed).arguments} --limit 1000000")
+  candidates = full.sets.map(set => set.dice)
+  passing = candidates.filter(set => is_near(set, request, request.within))
+  if passing.is_empty() {
+    printout = printout_of(narrowed.arguments)
+    expect printout.sets.is_empty()
+    if full.sets.is_empty() {
+      expect printout.verdict == full.verdict
+    } else {
+      check_nearest(narrowed, printout.verdict, candidates)
+    }
+
+    return printout.verdict
+  }
+
+  for limit in Set.of([1, max(1, passing.size - 1), passing.size]) {
+    printout = printout_of("{narrowed.arguments} --limit {limit}")
+    expect printout.sets.map(set => set.dice) == passing.first_items(limit)
+    expect printout.verdict.starts_with(
+      if limit < passing.size {
+        "Stopped at {limit.with_noun("set")}."
+      } else {
+        "Found {limit.with_noun("new set")},"
+      }
+    )
+  }
+
+  verdict(narrowed.arguments).1
+}
+
+// The --within that the member is told shows a set, and a tenth less shows none.
+fn check_nearest(narrowed: Draw, last_line: Str, candidates: [List<Die>]) {
+  figure = last_line.strip_prefix("Found no set that keeps that. The nearest needs --within ")
+      ?.strip_suffix(".")
+    else panic("the line gives the nearest")
+  tenths = figure.replace(".", "").to_int() else panic("the figure has one decimal")
+  expect candidates.any(set => is_near(set, narrowed.request, tenths))
+  expect not candidates.any(set => is_near(set, narrowed.request, tenths - 1))
+
+  less = tenths - 1
+  expect verdict("{narrowed.arguments} --within {figure}").0 == 0
+  expect verdict("{narrowed.arguments} --within {less / 10}.{less % 10}") == (1, last_line)
+}
+
+test "a narrowed list is exactly the sets of the full list that pass" (seed: Int) with scenarios {
+  set_time_limit(120s)
+  with_tool(() => { _ = check_narrowed(seed) })
+}
+
+test "drawn options meet every ending" with scenarios {
+  set_time_limit(120s)
+  with_tool(() => {
+    verdicts = List.filled_by(200, seed => check_narrowed(seed))
+    for words in ["Stopped", "every total", "no new set", "No set exists", "The nearest"] {
+      expect verdicts.count(verdict => verdict.contains(words)) >= 3
     }
   })
 }

@@ -1,6 +1,7 @@
 // What a request allows, worked out with no polynomials and with none of the search's code. It
 // writes on the blanks one face at a time, which is slow, but quick enough for real game dice.
 import ./dice { Die }
+import ./helpers { count_rolls }
 import ./request { Request }
 
 pub fn every_new_set(request: Request) -> List<List<Die>> {
@@ -23,6 +24,15 @@ pub fn every_set(request: Request) -> List<List<Die>> {
   }
 
   sets.keys().sorted()
+}
+
+// Whether each chance that's to be kept is within this many tenths of a point of the original's.
+pub fn is_near(set: [Die], request: Request, tenths: Int) -> Bool {
+  request.keep.all(effect => {
+    (ways, rolls) = count_rolls(effect, set)
+    (ways_before, rolls_before) = count_rolls(effect, request.original)
+    (ways * rolls_before - ways_before * rolls).abs() * 1000 <= tenths * rolls * rolls_before
+  })
 }
 
 // Each way to pick the right number of blanks, as their numbers of faces.
