@@ -46,7 +46,7 @@ pub fn Effect.chance(self, dice: [Die]) -> Chance {
   Chance { ways: ways / common, rolls: all_rolls / common }
 }
 
-fn faces_showing(die: Die, label: Int) -> Int {
+pub fn faces_showing(die: Die, label: Int) -> Int {
   claim result == die.count_of(label)
 
   (start, end) =

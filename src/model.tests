@@ -35,6 +35,21 @@ pub fn is_near(set: [Die], request: Request, tenths: Int) -> Bool {
   })
 }
 
+// Whether the dice pair off, so that the two in each pair show every number with the same chance.
+pub fn are_copies(a: [Die], b: [Die]) -> Bool {
+  var unpaired = copy b
+  for die in a {
+    partner = unpaired.find_where(other => show_alike(die, other)) else return false
+    _ = unpaired.remove(partner)
+  }
+
+  unpaired.is_empty()
+}
+
+fn show_alike(a: Die, b: Die) -> Bool {
+  a.all(label => a.count(face => face == label) * b.size == b.count(face => face == label) * a.size)
+}
+
 // Each way to pick the right number of blanks, as their numbers of faces.
 pub fn every_choice_of_blanks(request: Request) -> List<List<Int>> {
   shapes = request.blanks.keys()
