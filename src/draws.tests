@@ -50,6 +50,11 @@ pub fn draw_narrowed(seed: Int) -> Draw {
     drawn.arguments.add(" --within {tenths / 10}.{tenths % 10}")
   }
 
+  if rng.chance(0.6) {
+    drawn.request.distinct = true
+    drawn.arguments.add(" --distinct")
+  }
+
   drawn
 }
 

@@ -20,6 +20,7 @@ data Options {
   max: Label?,  // the highest number allowed on a face
   keep: List<Text>,  // show only sets that keep these chances: any of doubles,alike,ones
   within: Text?,  // let each kept chance differ by up to P percentage points (default: 0)
+  distinct: Bool,  // leave out sets that only repeat another, or the original, on other blanks
   limit: Limit = 20,  // print at most this many sets
 } where dice.size > 0, "name the original dice, as in: redice 2d6"
 
@@ -111,6 +112,7 @@ fn read_request(options: Options) -> Request {
     max: options.max,
     keep: read_keep(options.keep),
     within: read_within(options),
+    distinct: options.distinct,
   }
 }
 
@@ -131,13 +133,14 @@ fn run(options: Options) -> u8 {
       and not offers.sets.is_empty()
   }
 
-  // The member is told that there's no set only if the search found none for that request.
+  // The member is told that there's no set only if the search found none for that request, even
+  // with copies allowed.
   claim before report.explain_no_sets(explained, _) {
     last read_request(read) returned request
       and identical(read, options)
       and identical(explained, request)
       and last find_offers(_, _, _) returned found
-      and identical(found.request, request)
+      and identical(found.request, request.with_copies())
       and found.sets.is_empty()
   }
 
@@ -146,6 +149,7 @@ fn run(options: Options) -> u8 {
     (result == 0 and report.describe_offers returned _)
       or (result == 1 and report.explain_no_sets returned _)
       or (result == 1 and report.explain_nearest returned _)
+      or (result == 1 and report.explain_only_copies returned _)
   }
 
   // Console.print would hide a write that failed.
@@ -161,6 +165,9 @@ fn run(options: Options) -> u8 {
   if offers.sets.is_empty() {
     if offers.nearest is some(needed) {
       print(report.explain_nearest(needed))
+    } else if request.distinct
+        and not find_offers(request.with_copies(), factoring, wanted: 1).sets.is_empty() {
+      print(report.explain_only_copies())
     } else {
       print(report.explain_no_sets(request, find_obstacle(request, factoring)))
     }

@@ -4,7 +4,9 @@ import ./cyclotomic { cyclotomic }
 import ./draws { Draw, draw, draw_narrowed }
 import ./effects { Effect }
 import ./helpers { SmallDie, count_rolls, dice_of, every_roll, rolls_alike }
-import ./model { every_choice_of_blanks, every_new_set, every_set, is_near, rolls_needed }
+import ./model {
+  every_choice_of_blanks, every_new_set, every_set, is_near, rolls_needed, without_copies,
+}
 import ./polynomial { Polynomial, divide }
 import ./printout { Printout, Terms, read_factoring, read_printout }
 
@@ -459,6 +461,89 @@ test "if no set is near enough, the report says what the nearest needs" with sce
   expect_list("2d4 --keep doubles --within 6.2", exit_code: 1, expected)
 }
 
+test "--distinct shows each set once, on the fewest faces and then the earliest" with scenarios {
+  expected = """
+    New sets of 2 dice from 1d6, d12, numbered from 1 up, without copies:
+
+    Set 1
+      d6    1 2 2 3 3 4
+      d12   1 1 3 3 4 4 5 5 6 6 8 8
+        doubles         1/9 (11.1%), down from 1/6 (16.7%)
+        at least one 1  11/36 (30.6%), as before
+
+    Set 2
+      d6    1 1 3 3 5 5
+      d12   1 2 2 3 3 4 4 5 5 6 6 7
+        doubles         5/36 (13.9%), down from 1/6 (16.7%)
+        at least one 1  7/18 (38.9%), up from 11/36 (30.6%)
+
+    Set 3
+      d6    1 1 2 2 3 3
+      d12   1 2 3 4 4 5 5 6 6 7 8 9
+        doubles         1/12 (8.3%), down from 1/6 (16.7%)
+        at least one 1  7/18 (38.9%), up from 11/36 (30.6%)
+
+    Found 3 new sets, with exactly the original chance of every total.
+    """
+
+  expect_list("2d6 --shapes 1d6,d12 --distinct", exit_code: 0, expected)
+}
+
+test "--distinct combines with --keep and --limit" with scenarios {
+  expected = """
+    New sets of 2 dice from d4, d6, d8, d9, d10, d12, d18, d20, numbered from 0 up, keeping doubles, without copies:
+
+    Set 1
+      d6    0 2 3 4 5 7
+      d6    2 3 3 4 4 5
+        doubles         1/6 (16.7%), as before
+        at least one 1  never, down from 11/36 (30.6%)
+
+    Stopped at 1 set. There are more: raise --limit to see them.
+    """
+
+  expect_list(
+    "2d6 --shapes d4,d6,d8,d10,d12,d20,d9,d18 --min 0 --keep doubles --distinct --limit 1",
+    exit_code: 0,
+    expected,
+  )
+}
+
+test "--distinct says when there are only copies of the original" with scenarios {
+  expected = """
+    New sets of 2 dice from d12, numbered from 1 to 6, without copies:
+
+    Found only copies of the original. Leave out --distinct to see them.
+    """
+
+  expect_list("2d6 --shapes d12 --max 6 --distinct", exit_code: 1, expected)
+}
+
+test "with --distinct, an empty full list keeps its own last line" with scenarios {
+  with_tool(() => {
+    for arguments in ["2d6 --max 7", "2d6 --shapes d8"] {
+      expect verdict("{arguments} --distinct --keep ones") == verdict(arguments)
+    }
+  })
+}
+
+test "copies of the original pass --keep, but aren't the nearest with --distinct" with scenarios {
+  with_tool(() => {
+    expect printout_of("2d6 --shapes d12 --keep doubles").sets.map(set => set.dice)
+      == [dice_of("2x1,1,2,2,3,3,4,4,5,5,6,6")]
+    expect verdict("2d6 --shapes d12 --keep doubles --distinct")
+      == (1, "Found no set that keeps that. The nearest needs --within 2.8.")
+  })
+}
+
+test "a set with too many rolls refuses a narrowed request too" with scenarios {
+  with_tool(() => {
+    for options in ["--keep ones", "--distinct"] {
+      expect run_command("24d6 --shapes d6,d12 {options}").exit_code == 2
+    }
+  })
+}
+
 test "--keep may be repeated, and a name given twice counts once" with scenarios {
   with_tool(() => {
     printed = run_command("2d6 --min 0 --within 100 --keep ones,doubles --keep ones")
@@ -492,13 +577,17 @@ fn check_narrowed(seed: Int) -> Text {
   narrowed = draw_narrowed(seed)
   request = narrowed.request
   full = printout_of("{draw(seed).arguments} --limit 1000000")
-  candidates = full.sets.map(set => set.dice)
+  var candidates = full.sets.map(set => set.dice)
+  if request.distinct { candidates = without_copies(candidates, request.original) }
   passing = candidates.filter(set => is_near(set, request, request.within))
   if passing.is_empty() {
     printout = printout_of(narrowed.arguments)
     expect printout.sets.is_empty()
     if full.sets.is_empty() {
       expect printout.verdict == full.verdict
+    } else if candidates.is_empty() {
+      expect printout.verdict
+        == "Found only copies of the original. Leave out --distinct to see them."
     } else {
       check_nearest(narrowed, printout.verdict, candidates)
     }
@@ -544,7 +633,7 @@ test "drawn options meet every ending" with scenarios {
   set_time_limit(120s)
   with_tool(() => {
     verdicts = List.filled_by(200, seed => check_narrowed(seed))
-    for words in ["Stopped", "every total", "no new set", "No set exists", "The nearest"] {
+    for words in ["Stopped", "every total", "no new set", "No set exists", "copies", "nearest"] {
       expect verdicts.count(verdict => verdict.contains(words)) >= 3
     }
   })

@@ -35,6 +35,18 @@ pub fn is_near(set: [Die], request: Request, tenths: Int) -> Bool {
   })
 }
 
+// What --distinct leaves of a full list.
+pub fn without_copies(full: [List<Die>], original: [Die]) -> List<List<Die>> {
+  var best = List<List<Die>>()
+  for set in full.sorted_by(set => set.sum(die => die.size)) {
+    if not are_copies(set, original) and not best.any(other => are_copies(set, other)) {
+      best.push(set)
+    }
+  }
+
+  full.filter(set => best.has(set))
+}
+
 // Whether the dice pair off, so that the two in each pair show every number with the same chance.
 pub fn are_copies(a: [Die], b: [Die]) -> Bool {
   var unpaired = copy b

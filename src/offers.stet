@@ -1,5 +1,6 @@
 // The sets that a member is offered. The search only proposes them. The report prints from an
 // Offers, which can't hold a set that breaks a rule.
+import ./copies { Signature, signature }
 import ./dice { Die, highest, lowest }
 import ./effects { Chance, Effect }
 import ./request { Request }
@@ -12,6 +13,7 @@ pub type Offers {
   // The least --within that would admit a set that's been turned down.
   pub readonly nearest: Tenths? = none,
   kept: List<(Effect, Chance)>,  // The original's chance of each effect that's to be kept.
+  signatures: Set<Signature>,    // The original's, and with --distinct each offer's.
 }
   claim every set in @sets { same_odds(set, @request.original) }
   claim every set in @sets { fits_blanks(set, @request) }
@@ -52,14 +54,16 @@ pub spec fn within_limits(set: [Die], request: Request) -> Bool {
 
 pub fn Offers.new(take request: Request) -> Offers {
   kept = request.keep.map(effect => (effect, effect.chance(request.original)))
-  Offers { request, kept }
+  signatures = Set.of([signature(request.original)])
+  Offers { request, kept, signatures }
 }
 
-// Adds the set, unless it's the original, is already here, or moves a kept chance too far.
+// Adds the set, unless it's the original, is already here, moves a kept chance too far, or is an
+// unwanted copy. Of copies, the first to be proposed is the one that's offered.
 pub fn Offers.propose(edit self, dice: [Die]) {
   claim identical(@request, old @request)
   claim every set in old @sets { @sets.has(set) }
-  claim if succeeds and @request.keep.is_empty() {
+  claim if succeeds and @request.keep.is_empty() and not @request.distinct {
     @sets.has(in_order(dice)) or is_permutation(dice, @request.original)
   }
 
@@ -67,6 +71,7 @@ pub fn Offers.propose(edit self, dice: [Die]) {
   if set == in_order(@request.original) or @sets.has(set) { return }
   needed = tolerance_needed(set, @kept)
   if needed <= @request.within {
+    if @request.distinct and not @signatures.add(signature(set)) { return }
     check(set, @request)
     @sets.add(set)
   } else if not (@nearest is some(least) and least <= needed) {

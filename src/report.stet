@@ -68,6 +68,7 @@ fn describe_narrowing(request: Request) -> Text {
     text.add(" within {with_one_decimal(request.within)} points")
   }
 
+  if request.distinct { text.add(", without copies") }
   text
 }
 
@@ -141,6 +142,10 @@ pub fn explain_no_sets(request: Request, obstacle: Obstacle?) -> Text {
     :wrong_shapes(weight) =>
       "the numbers of faces have to multiply to a multiple of {weight}. Try other --shapes."
   }
+}
+
+pub fn explain_only_copies() -> Text {
+  "Found only copies of the original. Leave out --distinct to see them."
 }
 
 pub fn explain_nearest(needed: Tenths) -> Text {

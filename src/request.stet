@@ -14,4 +14,7 @@ pub data Request {
   max: Int?,
   keep: List<Effect> = [],  // A set has to keep these at their original chances,
   within: Tenths = 0,       // or this close to them.
+  distinct: Bool = false,   // Whether copies are left out.
 } where every _, quantity in blanks { quantity >= 1 }
+
+pub fn Request.with_copies(self) -> Request { Request { ..self, distinct: false } }

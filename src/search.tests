@@ -1,7 +1,7 @@
 import ./draws { draw }
 import ./factoring { factor_totals }
 import ./helpers { SmallDie, dice_of, rolls_alike }
-import ./model { every_new_set, rising_lists }
+import ./model { every_new_set, rising_lists, without_copies }
 import ./polynomial { Polynomial, wrapping_multiply }
 
 fn request_for(original: Str, blanks: [(Int, Int)], count: Int, min: Int, max: Int?) -> Request {
@@ -149,4 +149,26 @@ test "a short list is the start of the long one, and new groupings lead it" {
   all = offered(request)
   expect all[0] == dice_of("1,2,2,3,3,4 1,3,4,5,6,8")
   for wanted in 1..=all.size { expect offered(request, wanted) == all[..wanted] }
+}
+
+test "--distinct picks the model's sets from boxes where blanks are scarce" {
+  set_time_limit(120s)
+  request = each(
+    request_for("2d6", [(4, 1), (6, 1), (9, 1), (12, 2), (18, 1)], count: 2, min: -1, max: none),
+    request_for("3d6", [(3, 1), (6, 1), (9, 1), (12, 2)], count: 3, min: 0, max: 9),
+    request_for(
+      "d12",
+      [(2, 1), (3, 1), (4, 1), (6, 1), (10, 1), (12, 1)],
+      count: 3,
+      min: 0,
+      max: 8,
+    ),
+    request_for("3d4", [(2, 1), (4, 1), (6, 1), (8, 1), (12, 2)], count: 3, min: 0, max: 6),
+    request_for("1,1,2 1,2,2 1,1,2,2,2,2,2,3,3", [(9, 1), (18, 2)], count: 2, min: 0, max: none),
+  )
+
+  full = offered(request)
+  expected = without_copies(full, request.original)
+  expect 0 < expected.size < full.size
+  expect offered(Request { ..request, distinct: true }) == expected
 }
