@@ -13,6 +13,24 @@ pub fn for_each_choice<E>(
   _ = search.choose(blanks.keys().sorted(), [], count, weight, visit)
 }
 
+// The blanks that a set with the fewest faces may use, if each die needs a multiple of one of these
+// weights. Any other is no use, as one of `count` smaller blanks would be free to take its place.
+pub fn smallest_blanks(blanks: Map<Int, Int>, count: Int, weights: Set<Int>) -> Map<Int, Int> {
+  shapes = blanks.keys().sorted()
+  var useful = Map<Int, Int>()
+  for weight in weights {
+    var smaller = 0
+    for faces in shapes {
+      if smaller >= count { break }
+      if faces % weight != 0 { continue }
+      useful[faces] = blanks[faces]
+      smaller += blanks[faces]
+    }
+  }
+
+  useful
+}
+
 // The part of `weight` that other dice have to supply, beside one with this many faces.
 pub fn weight_left(weight: Int, faces: Int) -> Int { weight / weight.gcd(faces) }
 

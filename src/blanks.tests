@@ -17,6 +17,13 @@ test "gives up quickly on a large box of unsuitable blanks" {
   expect choices(List.filled_by(20, at => (Int(at) + 2, 30)), count: 30, weight: 23) == []
 }
 
+test "a blank is of use only while smaller ones that would do can run out" {
+  box = Map.of_pairs([(20, 2), (12, 2), (8, 2), (6, 1), (4, 2), (18, 2), (9, 1)])
+  expect smallest_blanks(box, count: 2, Set.of([2, 4])) == Map.of_pairs([(4, 2)])
+  expect smallest_blanks(box, count: 2, Set.of([6])) == Map.of_pairs([(6, 1), (12, 2)])
+  expect smallest_blanks(box, count: 2, Set.of([3, 5])) == Map.of_pairs([(6, 1), (9, 1), (20, 2)])
+}
+
 type Weight = Int where 1 <= it <= 200
 
 test "a drawn box gives each suitable choice once, with larger blanks later" (

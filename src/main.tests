@@ -536,11 +536,15 @@ test "copies of the original pass --keep, but aren't the nearest with --distinct
   })
 }
 
-test "a set with too many rolls refuses a narrowed request too" with scenarios {
+test "a set with too many rolls refuses a narrowed request too, unless it's never reached"
+    with scenarios {
   with_tool(() => {
     for options in ["--keep ones", "--distinct"] {
       expect run_command("24d6 --shapes d6,d12 {options}").exit_code == 2
     }
+
+    expect run_command("39d3 --shapes d3,d6 --min 0").exit_code == 2
+    expect run_command("39d3 --shapes d3,d6 --min 0 --distinct --limit 2").exit_code == 0
   })
 }
 

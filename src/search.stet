@@ -1,7 +1,7 @@
 // The whole search: patterns, then blanks, then groupings, then placements.
 part proofs/search
 
-import ./blanks { for_each_choice }
+import ./blanks { for_each_choice, smallest_blanks }
 import ./copies { Signature, signature }
 import ./dice { Die, highest_total, lowest_total }
 import ./factoring { Factoring, Powers }
@@ -69,10 +69,20 @@ fn propose_sets(edit offers: Offers, request: Request, factoring: Factoring, wan
   var patterns = find_patterns(factoring, request.blanks.keys(), ceiling - request.min)
   patterns.sort_by(pattern => (-pattern.weight(), strangeness(pattern, factoring)))
 
+  blanks = if request.distinct {
+    smallest_blanks(
+      request.blanks,
+      request.count,
+      Set.of(patterns.map(pattern => pattern.weight())),
+    )
+  } else {
+    request.blanks
+  }
+
   // Of the choices of blanks that suit some patterns, the one with the fewest faces is met first.
   // That's because it's no larger than any other, blank for blank, when both are in order of size.
   var groupings = List<List<Die>>(), smallest = Map<Signature, List<Int>>()
-  for_each_choice(request.blanks, request.count, factoring.weight(), shapes => {
+  for_each_choice(blanks, request.count, factoring.weight(), shapes => {
     for_each_grouping(factoring, patterns, shapes, grouping => {
       if request.distinct and smallest.get_or_insert(signature(grouping), shapes) != shapes {
         return

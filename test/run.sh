@@ -56,7 +56,7 @@ expect_exit 2 "$PROGRAM" 1000000d1000000
 expect_text err 'too large'
 
 expect_exit 0 "$PROGRAM" --help
-expect_text out usage
+for words in usage --keep --within --distinct; do expect_text out "$words"; done
 
 # A report that's lost to a full disk mustn't pass for an answer.
 to_full_disk() { "$PROGRAM" "$@" > /dev/full; }
@@ -84,3 +84,16 @@ expect_exit 0 "$PROGRAM" 2d6 $shapes
 expect_text out 'Stopped at 20 sets'
 expect_exit 1 timeout 20 "$PROGRAM" 2d101 3d103 --count 1 $shapes
 expect_text out 'multiply to a multiple of'
+
+# Nobody waits for copies that --distinct would leave out.
+expect_exit 0 timeout 5 "$PROGRAM" 2d6 --distinct $shapes
+expect_text out 'Found 9 new sets'
+
+box='--shapes d4,d6,d8,d10,d12,d20 --min 0'
+for dice in 10d6 14d2; do
+  expect_exit 0 timeout 3 "$PROGRAM" "$dice" --distinct $box
+  expect_text out 'Stopped at 20 sets'
+done
+
+expect_exit 1 timeout 3 "$PROGRAM" 5d6 --keep doubles --distinct $box
+expect_text out 'The nearest needs --within 0.5.'
