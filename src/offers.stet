@@ -59,8 +59,9 @@ pub fn Offers.new(take request: Request) -> Offers {
 }
 
 // Adds the set, unless it's the original, is already here, moves a kept chance too far, or is an
-// unwanted copy. Of copies, the first to be proposed is the one that's offered.
-pub fn Offers.propose(edit self, dice: [Die]) {
+// unwanted copy. Of copies, the first to be proposed is the one that's offered. Returns whether its
+// kept chances are near enough.
+pub fn Offers.propose(edit self, dice: [Die]) -> Bool {
   claim identical(@request, old @request)
   claim every set in old @sets { @sets.has(set) }
   claim if succeeds and @request.keep.is_empty() and not @request.distinct {
@@ -68,16 +69,18 @@ pub fn Offers.propose(edit self, dice: [Die]) {
   }
 
   set = in_order(dice)
-  if set == in_order(@request.original) or @sets.has(set) { return }
+  if set == in_order(@request.original) or @sets.has(set) { return true }
   needed = tolerance_needed(set, @kept)
   if needed <= @request.within {
-    if @request.distinct and not @signatures.add(signature(set)) { return }
+    if @request.distinct and not @signatures.add(signature(set)) { return true }
     check(set, @request)
     @sets.add(set)
   } else if not (@nearest is some(least) and least <= needed) {
     check(set, @request)
     @nearest = needed
   }
+
+  needed <= @request.within
 }
 
 fn check(set: [Die], request: Request) {

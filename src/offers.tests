@@ -13,7 +13,7 @@ fn two_d6() -> Request {
 test "a set is offered once, and the original never" {
   var offers = Offers.new(two_d6())
   for set in ["2d6", "1,2,2,3,3,4 1,3,4,5,6,8", "8,6,5,4,3,1 1,2,2,3,3,4"] {
-    offers.propose(dice_of(set))
+    expect offers.propose(dice_of(set))
   }
 
   expect offers.sets.keys() == [dice_of("1,2,2,3,3,4 1,3,4,5,6,8")]

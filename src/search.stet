@@ -89,24 +89,28 @@ fn propose_sets(edit offers: Offers, request: Request, factoring: Factoring, wan
       }
 
       groupings.push(grouping)
-      collect(edit offers, first_placement(grouping, low, request.min, ceiling), wanted)
+      _ = collect(edit offers, first_placement(grouping, low, request.min, ceiling), wanted)
     })
   })
 
+  // Copies have the same chances. So if a grouping is too far off however it's placed, so are they.
+  var too_far = Set<Signature>()
   for grouping in groupings {
-    for_each_placement(
-      grouping,
-      low,
-      request.min,
-      ceiling,
-      set => collect(edit offers, set, wanted),
-    )
+    if not too_far.is_empty() and too_far.has(signature(grouping)) { continue }
+    var is_any_near = false
+    for_each_placement(grouping, low, request.min, ceiling, set => {
+      if collect(edit offers, set, wanted) { is_any_near = true }
+    })
+
+    if not is_any_near { too_far.add(signature(grouping)) }
   }
 }
 
-fn collect(edit offers: Offers, set: [Die], wanted: Int) {
-  offers.propose(set)
+// Returns whether the set's kept chances are near enough.
+fn collect(edit offers: Offers, set: [Die], wanted: Int) -> Bool {
+  is_near = offers.propose(set)
   if offers.sets.size >= wanted { fail Enough {} }
+  is_near
 }
 
 type Placed { set: List<Die> }

@@ -97,3 +97,7 @@ done
 
 expect_exit 1 timeout 3 "$PROGRAM" 5d6 --keep doubles --distinct $box
 expect_text out 'The nearest needs --within 0.5.'
+
+# Nor for --keep to turn down the same dice on every choice of blanks.
+expect_exit 0 timeout 3 "$PROGRAM" 6d6 --keep doubles,ones $box
+expect_text out 'Found 6 new sets'
