@@ -144,6 +144,26 @@ fn run(options: Options) -> u8 {
       and found.sets.is_empty()
   }
 
+  // The --within that the member is told is the search's, and comes only if no set passed.
+  claim before report.explain_nearest(needed) {
+    last read_request(read) returned request
+      and identical(read, options)
+      and last find_offers(_, _, _) returned found
+      and identical(found.request, request)
+      and found.sets.is_empty()
+      and found.nearest == needed
+  }
+
+  // "Only copies" is said only if leaving out --distinct does show a set.
+  claim before report.explain_only_copies() {
+    last read_request(read) returned request
+      and identical(read, options)
+      and request.distinct
+      and last find_offers(_, _, _) returned found
+      and identical(found.request, request.with_copies())
+      and not found.sets.is_empty()
+  }
+
   // Exit code 0 comes with a list of sets, and 1 with the news that there's none.
   claim if succeeds {
     (result == 0 and report.describe_offers returned _)

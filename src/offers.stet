@@ -4,7 +4,7 @@ import ./copies { Signature, signature }
 import ./dice { Die, highest, lowest }
 import ./effects { Chance, Effect }
 import ./request { Request }
-import ./tolerance { Tenths, tolerance_needed }
+import ./tolerance { Tenths, is_chance_of, keeps, tolerance_needed }
 import ./totals { has_same_odds, same_odds }
 
 pub type Offers {
@@ -20,6 +20,12 @@ pub type Offers {
   claim every set in @sets { within_limits(set, @request) }
   claim every set in @sets { set.is_sorted() }
   claim not @sets.has(in_order(@request.original))
+  claim every set in @sets { is_near(set, @request, @request.within) }
+  claim if @nearest is some(needed) {
+    needed > @request.within and some_set_needs(needed, @request)
+  }
+  claim @kept.map(pair => pair.0) == @request.keep
+  claim every pair in @kept { is_chance_of(pair.1, pair.0, @request.original) }
 
 // Two offers never differ only in the order of their dice.
 pub proof fn appears_once(offers: Offers, a: List<Die>, b: List<Die>) {
@@ -52,6 +58,21 @@ pub spec fn within_limits(set: [Die], request: Request) -> Bool {
   }
 }
 
+pub spec fn is_near(set: [Die], request: Request, tenths: Int) -> Bool {
+  every effect in request.keep { keeps(set, request.original, effect, tenths) }
+}
+
+// There's a set that meets the request with this tolerance, and not with a tenth less.
+pub spec fn some_set_needs(tenths: Int, request: Request) -> Bool {
+  any set: List<Die> {
+    same_odds(set, request.original)
+      and fits_blanks(set, request)
+      and within_limits(set, request)
+      and is_near(set, request, tenths)
+      and not is_near(set, request, tenths - 1)
+  }
+}
+
 pub fn Offers.new(take request: Request) -> Offers {
   kept = request.keep.map(effect => (effect, effect.chance(request.original)))
   signatures = Set.of([signature(request.original)])
@@ -64,13 +85,25 @@ pub fn Offers.new(take request: Request) -> Offers {
 pub fn Offers.propose(edit self, dice: [Die]) -> Bool {
   claim identical(@request, old @request)
   claim every set in old @sets { @sets.has(set) }
-  claim if succeeds and @request.keep.is_empty() and not @request.distinct {
+  claim if succeeds
+      and is_near(in_order(dice), @request, @request.within)
+      and not @request.distinct {
     @sets.has(in_order(dice)) or is_permutation(dice, @request.original)
   }
 
+  // No set that's been turned down would pass with less than the nearest.
+  claim if succeeds
+      and not is_near(in_order(dice), @request, @request.within)
+      and in_order(dice) != in_order(@request.original) {
+    @nearest is some(least) and not is_near(in_order(dice), @request, least - 1)
+  }
+
+  claim if (old @nearest) is some(before) { @nearest is some(least) and least <= before }
+  claim if succeeds and not result { not is_near(in_order(dice), @request, @request.within) }
+
   set = in_order(dice)
   if set == in_order(@request.original) or @sets.has(set) { return true }
-  needed = tolerance_needed(set, @kept)
+  needed = tolerance_needed(set, @kept, proof_only(@request.original))
   if needed <= @request.within {
     if @request.distinct and not @signatures.add(signature(set)) { return true }
     check(set, @request)

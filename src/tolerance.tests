@@ -29,7 +29,7 @@ test "a set needs the tolerance of the effect that moves most" {
   sicherman = dice_of("1,2,2,3,3,4 1,3,4,5,6,8")
   doubles = (Effect.doubles, Chance { ways: 1, rolls: 6 })
   ones = (Effect.a_one, Chance { ways: 11, rolls: 36 })
-  expect tolerance_needed(sicherman, []) == 0
-  expect tolerance_needed(sicherman, [ones]) == 0
-  expect tolerance_needed(sicherman, [doubles, ones]) == 56
+  expect tolerance_needed(sicherman, [], proof_only(dice_of("2d6"))) == 0
+  expect tolerance_needed(sicherman, [ones], proof_only(dice_of("2d6"))) == 0
+  expect tolerance_needed(sicherman, [doubles, ones], proof_only(dice_of("2d6"))) == 56
 }
