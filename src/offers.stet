@@ -1,6 +1,6 @@
 // The sets that a member is offered. The search only proposes them. The report prints from an
 // Offers, which can't hold a set that breaks a rule.
-import ./copies { Signature, signature }
+import ./copies { Seen, are_copies }
 import ./dice { Die, highest, lowest }
 import ./effects { Chance, Effect }
 import ./request { Request }
@@ -13,7 +13,7 @@ pub type Offers {
   // The least --within that would admit a set that's been turned down.
   pub readonly nearest: Tenths? = none,
   kept: List<(Effect, Chance)>,  // The original's chance of each effect that's to be kept.
-  signatures: Set<Signature>,    // The original's, and with --distinct each offer's.
+  seen: Seen,                    // With --distinct, the original and each offer.
 }
   claim every set in @sets { same_odds(set, @request.original) }
   claim every set in @sets { fits_blanks(set, @request) }
@@ -26,6 +26,17 @@ pub type Offers {
   }
   claim @kept.map(pair => pair.0) == @request.keep
   claim every pair in @kept { is_chance_of(pair.1, pair.0, @request.original) }
+  claim if @request.distinct {
+    every set in @sets { not are_copies(set, @request.original) }
+  }
+  claim if @request.distinct {
+    every set in @sets {
+      every other in @sets { other == set or not are_copies(set, other) }
+    }
+  }
+  claim if @request.distinct {
+    @seen.has(@request.original) and every set in @sets { @seen.has(set) }
+  }
 
 // Two offers never differ only in the order of their dice.
 pub proof fn appears_once(offers: Offers, a: List<Die>, b: List<Die>) {
@@ -75,8 +86,9 @@ pub spec fn some_set_needs(tenths: Int, request: Request) -> Bool {
 
 pub fn Offers.new(take request: Request) -> Offers {
   kept = request.keep.map(effect => (effect, effect.chance(request.original)))
-  signatures = Set.of([signature(request.original)])
-  Offers { request, kept, signatures }
+  var seen = Seen.new()
+  if request.distinct { _ = seen.add(request.original) }
+  Offers { request, kept, seen }
 }
 
 // Adds the set, unless it's the original, is already here, moves a kept chance too far, or is an
@@ -105,7 +117,7 @@ pub fn Offers.propose(edit self, dice: [Die]) -> Bool {
   if set == in_order(@request.original) or @sets.has(set) { return true }
   needed = tolerance_needed(set, @kept, proof_only(@request.original))
   if needed <= @request.within {
-    if @request.distinct and not @signatures.add(signature(set)) { return true }
+    if @request.distinct and not @seen.add(set) { return true }
     check(set, @request)
     @sets.add(set)
   } else if not (@nearest is some(least) and least <= needed) {
