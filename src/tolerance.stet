@@ -37,32 +37,11 @@ pub fn tolerance_needed(
   }
 
   var needed: Tenths = 0
-  for at, (effect, was) in kept {
-    invariant every tenths: Size {
-      (tenths >= needed) == kept[..at].all(pair => keeps(set, original, pair.0, tenths))
-    }
-
+  for (effect, was) in kept {
     now = effect.chance(set)
     apart = tenths_apart(was, now)
     prove every tenths: Size { (tenths >= apart) == keeps(set, original, effect, tenths) } by {
-      same_gap(
-        now,
-        was,
-        effect.ways(set, []),
-        rolls(set),
-        effect.ways(original, []),
-        rolls(original),
-        tenths,
-      )
-      same_gap(
-        was,
-        now,
-        effect.ways(original, []),
-        rolls(original),
-        effect.ways(set, []),
-        rolls(set),
-        tenths,
-      )
+      judged_by_chances(set, original, effect, now, was, tenths)
     }
 
     needed = max(needed, apart)

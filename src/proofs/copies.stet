@@ -53,21 +53,10 @@ proof fn same_profile(a: Die, b: Die) {
   require show_alike(a, b)
   claim profile_of(a) == profile_of(b)
 
-  prove every label in a { b.has(label) } by { shows_too(a, b, label) }
-  prove every label in b { a.has(label) } by { shows_too(b, a, label) }
-
   same_labels(a, b)
   prove every label in a.deduped() { entry_of(a, label) == entry_of(b, label) } by {
     same_lowest_terms(a.count_of(label), a.size, b.count_of(label), b.size)
   }
-}
-
-proof fn shows_too(a: Die, b: Die, label: Int) {
-  require a.has(label), a.count_of(label) * b.size == b.count_of(label) * a.size
-  claim b.has(label)
-
-  count_of_positive(a, label)
-  count_of_positive(b, label)
 }
 
 proof fn same_labels(a: Die, b: Die) {
@@ -76,7 +65,6 @@ proof fn same_labels(a: Die, b: Die) {
   claim a.deduped() == b.deduped()
 
   prove every label in a.deduped() { a.has(label) and b.deduped().has(label) }
-  prove every label in b.deduped() { b.has(label) and a.deduped().has(label) }
 
   same_members_sorted(a.deduped(), b.deduped(), (first, second) => first < second)
 }
@@ -87,6 +75,7 @@ proof fn same_lowest_terms(a: Size, b: Size, c: Size, d: Size) {
   spec (g, h) = (a.gcd(b), c.gcd(d))
   claim a / g == c / h and b / g == d / h
 
+  // Both fractions are in lowest terms, so each one's bottom is a multiple of the other's.
   in_lowest_terms(a, b)
   in_lowest_terms(c, d)
   prove (a / g) * (d / h) == (c / h) * (b / g)
@@ -110,9 +99,6 @@ proof fn in_lowest_terms(a: Size, b: Size) {
   } by {
     if divisor > 1 and (a / g) % divisor == 0 and (b / g) % divisor == 0 {
       division_is_unique(a, g * divisor, a / g / divisor, 0)
-      division_is_unique(b, g * divisor, b / g / divisor, 0)
-      prove g * divisor <= b
-      prove g % (g * divisor) == 0
     }
   }
 }
@@ -123,28 +109,9 @@ proof fn is_a_multiple(a: Size, b: Size, c: Int, d: Int) {
   claim d == d / b * b and c == d / b * a
   decreases a + b
 
-  if a == 0 {
-    prove b % b == 0 and a % b == 0
-    prove b == 1
-  } else if a >= b {
-    still_coprime(a, b)
+  if a >= b {
     is_a_multiple(a - b, b, c - d, d)
-  } else {
-    still_coprime(b, a)
+  } else if a > 0 {
     is_a_multiple(a, b - a, c, d - c)
-    division_is_unique(d, b, (d - c) / (b - a), 0)
-  }
-}
-
-proof fn still_coprime(a: Size, b: Size) {
-  require a >= b, are_coprime(a, b)
-  claim are_coprime(a - b, b)
-
-  prove every divisor: Size {
-    if divisor > 1 { (a - b) % divisor != 0 or b % divisor != 0 }
-  } by {
-    if divisor > 1 and (a - b) % divisor == 0 and b % divisor == 0 {
-      division_is_unique(a, divisor, (a - b) / divisor + b / divisor, 0)
-    }
   }
 }
