@@ -38,23 +38,56 @@ Write the original dice as `d6`, `2d6`, `0..9`, a list of faces such as `1,2,2,3
 | `--count N` | How many dice a new set has | as many as the original |
 | `--min N` | The lowest number allowed on a face | 1, or the original's if lower |
 | `--max N` | The highest number allowed on a face | none |
-| `--limit N` | The most sets to print | 20 |
+| `--keep doubles,alike,ones` | Show only sets that keep the original chance of each that you name: doubles, all alike, at least one 1 | none |
+| `--within P` | Let each kept chance differ by up to P percentage points, from 0 to 100 with at most one decimal | 0 |
+| `--distinct` | Leave out copies of the original, and show each other set once, on the fewest faces | off |
+| `--limit N` | The most sets to print, counting only those that pass | 20 |
 
     tmp/redice 2d6 --shapes d4,d6,d9,1d12 --max 9    # other shapes, with single digits
     tmp/redice d20 --shapes d4,d10 --count 2 --min 0 # two dice in place of one
     tmp/redice 1,1,2,4 d4                            # leaves a factor unsplit, and says so
 
-It exits with 0 if it found a new set, 1 if it found none, 2 if it refused the request, and 101 if the report couldn't be written.
+Two sets are copies if their dice pair off so that the two in each pair show every number with the same chance, as a d6 does with a d12 that shows 1 to 6 twice.
+
+Monopoly needs doubles as well as totals. These blanks allow 179 sets, and two really new ones keep doubles:
+
+```
+$ tmp/redice 2d6 --min 0 --shapes d4,d6,d8,d9,d10,d12,d18,d20 --keep doubles --distinct
+...
+New sets of 2 dice from d4, d6, d8, d9, d10, d12, d18, d20, numbered from 0 up, keeping doubles, without copies:
+
+Set 1
+  d6    0 2 3 4 5 7
+  d6    2 3 3 4 4 5
+    doubles         1/6 (16.7%), as before
+    at least one 1  never, down from 11/36 (30.6%)
+
+Set 2
+  d4    2 2 5 5
+  d18   0 1 1 2 2 2 3 3 3 4 4 4 5 5 5 6 6 7
+    doubles         1/6 (16.7%), as before
+    at least one 1  1/9 (11.1%), down from 11/36 (30.6%)
+
+Found 2 new sets, with exactly the original chance of every total.
+```
+
+If no set is near enough, the last line gives the least `--within` that would show one.
+
+It exits with 0 if it found a new set that passes, 1 if it found none, 2 if it refused the request, and 101 if the report couldn't be written.
 
 Numbers that you enter go up to a million either side of 0. Counts are exact in 64 bits, which is enough for 24d6 or 9d100. A request is refused if the original dice have more rolls than that, or a new set does, as with `24d6 --shapes d6,d12`.
 
 Usual game dice take under a second, but the search grows quickly with the number of factors: 3d120 takes seconds, and 10d60, d720 or even the two faces `0,3465` are too slow to wait for. So is factoring a die with tens of thousands of faces, or searching for dozens of dice from many shapes when there's no set.
 
+If fewer sets pass `--keep` than `--limit` allows, every really different set has to be tried. That's quick for a few usual dice, but it takes seconds for `2d6 --min -1000000 --keep doubles`. `9d100 --keep doubles,alike,ones` is too slow to wait for, and takes about a gigabyte more memory each minute, or more with `--distinct`.
+
 ## What's proved, and what's tested
-**The offers.** The search isn't proved. Each set that it finds is **checked on every run**, and one that failed would stop the program before any set was printed. It's **proved** that a set can only get into the list of offers if:
+**The offers.** The search isn't proved. Each set that it finds is **checked on every run** before it's offered, and one with the wrong totals, blanks or numbers would stop the program before any set was printed. It's **proved** that a set can only get into the list of offers if:
 - every total has exactly its original chance, counted from the faces with no use of the factors
 - it has the number of dice that you asked for, each with as many faces as one of your blanks, and it uses no more blanks of a shape than you have
-- every number is within your limits.
+- every number is within your limits
+- each chance that `--keep` names is no further from the original's than `--within`, compared exactly
+- with `--distinct`, it isn't a copy of the original or of another offer.
 
 It's also proved that no two offers are the same dice in another order, and that the original isn't one. A die is kept as the sorted list of its faces, which is checked at run time, so it can't have a negative count of a label or be written in two ways.
 
@@ -65,15 +98,19 @@ These are **proved** too, each as far as it says:
 | The offers are judged by the request that was read from your command line. | Reading it correctly. |
 | The report's text has the first offers, as many as `--limit` allows, each under its number. The shapes and numbers there are exactly that set's dice. | The layout, the rest of the text, and sending it to the terminal. |
 | The text ends with the "Stopped" line if there are more offers than the limit, and with the "Found" line if not. The search is asked for more sets than the limit. | That the search finds the extra set if there is one, and the wording of the two lines. |
-| The report that there's no set is made only if there are no offers for your request. A run that gets to the end returns 0 with a list of sets, or 1 with that report. | That the search found every set, and the exit codes of a refusal or of lost output. |
+| Without `--distinct`, a new set that the search puts forward is offered if its kept chances are near enough. | That the search puts every set forward. With `--distinct`, that only copies are left out, and which copy is shown. |
+| The `--within` that you're told you need is above the one that you gave. There's a set with your totals, blanks and limits that passes with it, and not with a tenth less. No set that the search put forward needs less. | That the search skipped no nearer set, that asking again finds that set, and writing the figure. |
+| "Found only copies" is said only with `--distinct`, and only if leaving it out gives an offer. | That all of those offers are copies. |
+| The usual report that there's no set is made only if there are no offers for your request, even with copies allowed. A run that gets to the end returns 0 with a list of sets, or 1 with that report or one of the two above. | That the search found every set, that the right one of the three is chosen, and the exit codes of a refusal or of lost output. |
 | If the program decides that there are too few blanks, that `--min` is too high or that `--max` is too low, then no dice at all meet your request. | That the reason printed is a true one. The fourth reason, that the faces can't multiply to a multiple of some number, is only tested. |
 | The fractions worked out for doubles, "all alike" and "at least one 1" are exact, for any dice. | Printing them under the right set, their percentages, and "up" or "down". |
 
 No proof says that the program finishes, or that it accepts a request. These are also only **tested**:
-- No set is missed unless it needs a part of an unsplit factor, or the list was cut short. The search is compared with a model that uses no polynomials, on usual games such as 2d20, 4d6 and d100, and on drawn requests. The model is compared with trying every number on every face.
+- A narrowed list is exactly the sets of the full list that pass, in the same order. It's compared with a model that lists every roll and pairs the dice off.
+- No set is missed from the full list unless it needs a part of an unsplit factor, or the list was cut short. The search is compared with a model that uses no polynomials, on usual games such as 2d20, 4d6 and d100, and on drawn requests. The model is compared with trying every number on every face.
 - The printed factors multiply back to the printed totals, no cyclotomic factor is overlooked, and every other factor is disclosed. Floating point picks the factors to try, so that's also tested on lopsided dice, and on the widest that you can enter.
 
 Drawn requests have up to four original dice with 300 rolls, and up to five new dice with 1,300 rolls. They vary every option, and the tests read the report back as you would. Larger requests have only a few examples.
 
 ## The code
-In src/, a request goes through `notation`, `factoring` and `search`, which uses `patterns`, `blanks`, `groupings` and `placements` in that order. `offers` and `totals` judge what it finds, and `effects` and `report` describe it. The longer proofs are in src/proofs/. For the tests, `draws` makes requests, `model` says which sets they allow, and `printout` reads a report back.
+In src/, a request goes through `notation`, `factoring` and `search`, which uses `patterns`, `blanks`, `groupings` and `placements` in that order. `offers` judges what it finds, with `totals`, `tolerance` and `copies`, and then `effects` and `report` describe it. The longer proofs are in src/proofs/. For the tests, `draws` makes requests, `model` says which sets they allow, and `printout` reads a report back.
