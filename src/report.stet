@@ -116,6 +116,24 @@ pub fn describe_offers(offers: Offers, limit: Int) -> Text {
   text + found_all(offers.sets.size)
 }
 
+// The sets of `describe_offers`, with a line for each die and nothing else.
+pub fn offers_as_csv(offers: Offers, limit: Int) -> Text {
+  require limit >= 1
+
+  var text = ""
+  for at, set in offers.sets.keys().first_items(limit) {
+    for die in by_shape(set) { text.add(csv_line(at + 1, die)) }
+  }
+
+  text
+}
+
+fn csv_line(set_number: Int, die: Die) -> Text {
+  var line = "{set_number},d{die.size}"
+  for label in die { line.add(",{label}") }
+  line + "\n"
+}
+
 fn stopped_at(shown: Int) -> Text {
   "Stopped at {shown.with_noun("set")}. There are more: raise --limit to see them."
 }
@@ -176,6 +194,9 @@ fn describe_dice(dice: [Die]) -> Text {
   text
 }
 
+// The order in which a set's dice are printed.
+fn by_shape(dice: [Die]) -> List<Die> { dice.sorted_by(die => die.size) }
+
 fn rows_of(dice: [Die]) -> List<Row> {
   // The rows stand for these dice: none is lost, added or changed.
   claim every die: Die {
@@ -185,12 +206,12 @@ fn rows_of(dice: [Die]) -> List<Row> {
 
   claim every row in result { row.quantity >= 1 }
 
-  by_shape = dice.sorted_by(die => die.size)
+  ordered = by_shape(dice)
   var rows = List<Row>()
-  for at, die in by_shape {
+  for at, die in ordered {
     invariant every kind: Die {
       rows.sum(row => if row.die == kind { row.quantity } else { 0 })
-        == by_shape[..at].count(other => other == kind)
+        == ordered[..at].count(other => other == kind)
     }
 
     if rows.size > 0 and rows[rows.size - 1].die == die {
