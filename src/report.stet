@@ -3,7 +3,7 @@ part proofs/report
 
 import ./dice { Die, highest_total, lowest_total, roll_count }
 import ./effects { Chance, Effect }
-import ./factoring { Factoring }
+import ./factoring { Factor, Factoring }
 import ./offers { Offers }
 import ./polynomial { formula }
 import ./request { Request }
@@ -21,21 +21,45 @@ pub fn describe_factoring(original: [Die], factoring: Factoring) -> Text {
   totals = count_totals(original)
   var product = formula([factoring.repeats], shift: factoring.lowest_total)
   var legend = "", unsplit = List<Text>()
-  for at, factor in factoring.factors {
-    name = match factor.kind {
-      :cyclotomic(order) => "C{order}"
-      :unsplit => "U{unsplit.size + 1}"
-    }
-
+  for at, name in factor_names(factoring) {
+    factor = factoring.factors[at]
     if factor.kind is :unsplit { unsplit.push(name) }
     power = factoring.powers[at]
     product.add(if power == 1 { " * {name}" } else { " * {name}^{power}" })
-    legend.add("  {name} = {formula(factor.polynomial)}\n")
+    legend.add(describe_factor(name, factor))
   }
 
   "Totals = {formula(totals.counts, shift: totals.lowest)}\n       = {product}\n"
     + legend
     + disclose(unsplit)
+}
+
+// The lines of `describe_factoring` that are about unsplit factors, if there are any.
+pub fn describe_unsplit(factoring: Factoring) -> Text {
+  var legend = "", unsplit = List<Text>()
+  for at, name in factor_names(factoring) {
+    factor = factoring.factors[at]
+    if factor.kind is not :unsplit { continue }
+    unsplit.push(name)
+    legend.add(describe_factor(name, factor))
+  }
+
+  if unsplit.is_empty() { "" } else { legend + disclose(unsplit) }
+}
+
+fn factor_names(factoring: Factoring) -> List<Text> {
+  var unsplit = 0
+  factoring.factors.map(factor => match factor.kind {
+    :cyclotomic(order) => "C{order}"
+    :unsplit => {
+      unsplit += 1
+      "U{unsplit}"
+    }
+  })
+}
+
+fn describe_factor(name: Str, factor: Factor) -> Text {
+  "  {name} = {formula(factor.polynomial)}\n"
 }
 
 fn disclose(unsplit: [Text]) -> Text {

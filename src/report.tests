@@ -1,3 +1,4 @@
+import ./factoring { factor_totals }
 import ./helpers { dice_of }
 
 fn change(was: (Int, Int), now: (Int, Int)) -> Text {
@@ -22,4 +23,12 @@ test "CSV has a line for each die of the first sets, with smaller shapes first" 
   second = "2,d2,2,3\n2,d2,2,3\n2,d4,-1,0,1,2\n"
   expect offers_as_csv(offers, limit: 1) == first
   expect offers_as_csv(offers, limit: each(2, 3)) == first + second
+}
+
+test "the unsplit factors can be disclosed without the rest of the working" {
+  expect describe_unsplit(factor_totals(dice_of("2d6"))) == ""
+  expect describe_unsplit(factor_totals(dice_of("1,1,2 1,2,4 d4")))
+    == "  U1 = 2 + x\n  U2 = 1 + x + x^3\n"
+      + "Left unsplit: U1, U2. A factor that isn't cyclotomic is kept whole,\n"
+      + "so any set that needs a part of one is missed.\n"
 }
