@@ -2,6 +2,7 @@
 import cli
 import io
 import system
+import unix { Stderr }
 import ./dice { Die, TooLarge, lowest, roll_count }
 import ./effects { Effect }
 import ./factoring { factor_totals }
@@ -22,6 +23,7 @@ data Options {
   within: Text?,  // let each kept chance differ by up to P percentage points (default: 0)
   distinct: Bool,  // leave out sets that only repeat another, or the original, on other blanks
   limit: Limit = 20,  // print at most this many sets
+  csv: Bool,  // print only a line for each die, to import: its set's number, its shape, its faces
 } where dice.size > 0, "name the original dice, as in: redice 2d6"
 
 // The search looks for one more than this, to learn whether the list was cut short.
@@ -119,6 +121,14 @@ fn read_request(options: Options) -> Request {
 // Writes the line at once, since the search that follows may take a while.
 fn print(line: Str) { io.with_stdout(add => add("{line}\n")) }
 
+// With --csv, what a member has to be told goes to standard error, where it stays out of the file.
+// io.print_error would hide a write that failed.
+fn warn(text: Str) {
+  if not text.is_empty() and Stderr.write(text) is :failed(reason) {
+    fail io.Error { path: "standard error", reason }
+  }
+}
+
 fn run(options: Options) -> u8 {
   // The offers are judged by the request that was read, and the search is asked for enough of them
   // to tell whether the limit leaves any out.
@@ -177,25 +187,35 @@ fn run(options: Options) -> u8 {
 
   request = read_request(options)
   factoring = factor_totals(request.original)
-  print(report.describe_original(request.original))
-  print(report.describe_factoring(request.original, factoring))
-  print(report.describe_request(request))
+  if not options.csv {
+    print(report.describe_original(request.original))
+    print(report.describe_factoring(request.original, factoring))
+    print(report.describe_request(request))
+  }
 
   offers = find_offers(request, factoring, wanted: options.limit + 1)
   if offers.sets.is_empty() {
-    if offers.nearest is some(needed) {
-      print(report.explain_nearest(needed))
+    ending = if offers.nearest is some(needed) {
+      report.explain_nearest(needed)
     } else if request.distinct
         and not find_offers(request.with_copies(), factoring, wanted: 1).sets.is_empty() {
-      print(report.explain_only_copies())
+      report.explain_only_copies()
     } else {
-      print(report.explain_no_sets(request, find_obstacle(request, factoring)))
+      report.explain_no_sets(request, find_obstacle(request, factoring))
     }
 
+    if options.csv { warn("{report.describe_unsplit(factoring)}{ending}\n") } else { print(ending) }
     return 1
   }
 
-  print(report.describe_offers(offers, options.limit))
+  if options.csv {
+    csv = report.offers_as_csv(offers, options.limit)
+    io.with_stdout(add => add(csv))
+    warn(report.describe_unsplit(factoring) + report.describe_stop(offers, options.limit))
+  } else {
+    print(report.describe_offers(offers, options.limit))
+  }
+
   0
 }
 

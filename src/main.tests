@@ -642,3 +642,82 @@ test "drawn options meet every ending" with scenarios {
     }
   })
 }
+
+fn expect_csv(arguments: Str, lines: [Text], stderr: Str = "") {
+  stdout = lines.map(line => "{line}\n").join("")
+  with_tool(() => {
+    expect run_command("{arguments} --csv") == CommandResult { stdout, stderr }
+  })
+}
+
+test "--csv prints a line for each die, and nothing else" with scenarios {
+  expect_csv("2d6", ["1,d6,1,2,2,3,3,4", "1,d6,1,3,4,5,6,8"])
+}
+
+test "--csv gives dice that are alike a line each" with scenarios {
+  expect_csv("4d6", [
+    "1,d6,1,2,2,3,3,4", "1,d6,1,2,3,4,5,6", "1,d6,1,2,3,4,5,6", "1,d6,1,3,4,5,6,8",
+    "2,d6,1,2,2,3,3,4", "2,d6,1,2,2,3,3,4", "2,d6,1,3,4,5,6,8", "2,d6,1,3,4,5,6,8",
+  ])
+}
+
+test "--csv combines with the other options, and doesn't pad short lines" with scenarios {
+  expect_csv("2d6 --min 0 --shapes d4,d6,d8,d9,d10,d12,d18,d20 --keep doubles --distinct", [
+    "1,d6,0,2,3,4,5,7", "1,d6,2,3,3,4,4,5",
+    "2,d4,2,2,5,5", "2,d18,0,1,1,2,2,2,3,3,3,4,4,4,5,5,5,6,6,7",
+  ])
+}
+
+test "--csv writes negative numbers" with scenarios {
+  expect_csv("2x-1,0,1 --min -2", ["1,d3,-2,-1,0", "1,d3,0,1,2"])
+}
+
+test "--csv writes no thousands separators" with scenarios {
+  expect_csv("2x1000..1003 --min 1000", ["1,d4,1000,1001,1001,1002", "1,d4,1000,1002,1002,1004"])
+}
+
+test "--csv says on standard error that the list was cut short" with scenarios {
+  stderr = "Stopped at 1 set. There are more: raise --limit to see them.\n"
+  expect_csv("2d6 --min 0 --limit 1", ["1,d6,1,2,2,3,3,4", "1,d6,1,3,4,5,6,8"], stderr)
+}
+
+test "--csv discloses an unsplit factor on standard error" with scenarios {
+  stderr = "  U1 = 2 + x\n"
+    + "Left unsplit: U1. A factor that isn't cyclotomic is kept whole,\n"
+    + "so any set that needs a part of one is missed.\n"
+  expect_csv("1,1,2 d4 --shapes 1d2,1d6 --max 3", ["1,d2,1,3", "1,d6,1,1,2,2,2,3"], stderr)
+}
+
+test "with no set, --csv leaves the file empty and says why on standard error" with scenarios {
+  with_tool(() => {
+    for (arguments, line) in [
+      ("2d6 --max 7", "Found no new set. Try other --shapes, another --count or wider limits."),
+      ("2d4 --keep doubles", "Found no set that keeps that. The nearest needs --within 6.3."),
+      (
+        "2d6 --shapes d12 --max 6 --distinct",
+        "Found only copies of the original. Leave out --distinct to see them.",
+      ),
+    ] {
+      expect run_command("{arguments} --csv") == CommandResult { exit_code: 1, stderr: "{line}\n" }
+    }
+  })
+}
+
+test "--csv changes no refusal, even one that comes during the search" with scenarios {
+  with_tool(() => {
+    expect run_command("2d6 --within 2 --csv")
+      == refusal("--within needs --keep, to say which chances it's for")
+    for arguments in [
+      "",
+      "d1",
+      "25d6",
+      "2d6 --limit 0",
+      "2d6 --max 0",
+      "24d6 --shapes d6,d12",
+      "23d6 1,1,2 --shapes d12",
+    ] {
+      expect run_command("{arguments} --csv")
+        == CommandResult { exit_code: 2, stderr: run_command(arguments).stderr }
+    }
+  })
+}

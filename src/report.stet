@@ -158,6 +158,11 @@ fn csv_line(set_number: Int, die: Die) -> Text {
   line + "\n"
 }
 
+// The "Stopped" line, if the limit leaves an offer out.
+pub fn describe_stop(offers: Offers, limit: Int) -> Text {
+  if offers.sets.size > limit { "{stopped_at(limit)}\n" } else { "" }
+}
+
 fn stopped_at(shown: Int) -> Text {
   "Stopped at {shown.with_noun("set")}. There are more: raise --limit to see them."
 }

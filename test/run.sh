@@ -56,7 +56,7 @@ expect_exit 2 "$PROGRAM" 1000000d1000000
 expect_text err 'too large'
 
 expect_exit 0 "$PROGRAM" --help
-for words in usage --keep --within --distinct; do expect_text out "$words"; done
+for words in usage --keep --within --distinct --csv; do expect_text out "$words"; done
 
 # A report that's lost to a full disk mustn't pass for an answer.
 to_full_disk() { "$PROGRAM" "$@" > /dev/full; }
@@ -65,6 +65,19 @@ for options in '' '--min 0 --limit 1' '--max 7' '--shapes 1d6' '--count 3' '--ma
   expect_exit 101 to_full_disk 2d6 $options
   expect_text err 'output'
 done
+
+expect_exit 101 to_full_disk 2d6 --csv
+expect_text err 'output'
+
+# Nor must a file whose warnings were lost. With nothing to write there, a full disk is no loss.
+warnings_to_full_disk() { "$PROGRAM" "$@" 2> /dev/full; }
+
+for request in '2d6 --min 0 --limit 1' '2d6 --max 7' '1,1,2 d4 --shapes d2,d6'; do
+  expect_exit 101 warnings_to_full_disk $request --csv
+done
+
+expect_exit 0 warnings_to_full_disk 2d6 --csv
+expect_exit 1 to_full_disk 2d6 --max 7 --csv
 
 # Keeping to the usual numbers leaves few ways to share the factors out, and they're hard to find.
 # Each of these is the most dice of a usual shape, and the lowest --max that allows a new set.
