@@ -721,3 +721,43 @@ test "--csv changes no refusal, even one that comes during the search" with scen
     }
   })
 }
+
+// Retypes the usual report as a member would, and compares. Returns what --csv warned of.
+fn check_csv(seed: Int) -> Text {
+  drawn = if seed % 2 == 0 { draw(seed) } else { draw_narrowed(seed) }
+  arguments = drawn.arguments + ["", " --limit 2", " --limit 1000000"][seed.floor_mod(3)]
+  usual = printout_of(arguments)
+  var stdout = ""
+  for at, set in usual.sets {
+    for die in set.as_printed {
+      stdout.add("{at + 1},d{die.size},{die.map(label => "{label}").join(",")}\n")
+    }
+  }
+
+  var warnings = List<Text>()
+  if usual.factoring.find_where(line => line.starts_with("  U1 = ")) is some(first) {
+    warnings.extend(usual.factoring[first..])
+  }
+
+  if not usual.verdict.ends_with("chance of every total.") { warnings.push(usual.verdict) }
+  stderr = warnings.map(line => "{line}\n").join("")
+  expect run_command("{arguments} --csv")
+    == CommandResult { exit_code: if usual.sets.is_empty() { 1 } else { 0 }, stdout, stderr }
+  stderr
+}
+
+test "--csv has exactly the usual report's dice, and its warnings" (seed: Int) with scenarios {
+  set_time_limit(120s)
+  with_tool(() => { _ = check_csv(seed) })
+}
+
+test "drawn requests for --csv meet every warning, and none" with scenarios {
+  set_time_limit(120s)
+  with_tool(() => {
+    warnings = List.filled_by(300, seed => check_csv(seed))
+    expect warnings.count(warning => warning.is_empty()) >= 3
+    for words in ["Stopped", "missed.\nStopped", "missed.\nFound", "No set", "copies", "nearest"] {
+      expect warnings.count(warning => warning.contains(words)) >= 1
+    }
+  })
+}

@@ -10,7 +10,8 @@ pub data Printout {
   verdict: Text,
 }
 
-pub data PrintedSet { dice: List<Die>, effects: List<Text> }
+// `dice` is sorted, as the model's sets are.
+pub data PrintedSet { dice: List<Die>, as_printed: List<Die>, effects: List<Text> }
 
 pub fn read_printout(text: Str) -> Printout {
   paragraphs = text.split_text("\n\n").map(paragraph => paragraph.lines().map(line => Text(line)))
@@ -19,12 +20,13 @@ pub fn read_printout(text: Str) -> Printout {
   for lines in paragraphs[3..paragraphs.size - 1] {
     if lines[0] != "Set {sets.size + 1}" { panic("sets are numbered from 1") }
     end = lines.find_where(line => line.starts_with("    ")) else panic("a set has side effects")
-    sets.push(PrintedSet { dice: read_dice(lines[1..end]), effects: lines[end..] })
+    as_printed = read_dice(lines[1..end])
+    sets.push(PrintedSet { dice: as_printed.sorted(), as_printed, effects: lines[end..] })
   }
 
   Printout {
     heading: opening[0],
-    original: read_dice(opening[1..]),
+    original: read_dice(opening[1..]).sorted(),
     factoring,
     request,
     sets,
@@ -32,7 +34,7 @@ pub fn read_printout(text: Str) -> Printout {
   }
 }
 
-// Reads lines such as "  2d4   1 2 2 3", and returns the dice in order.
+// Reads lines such as "  2d4   1 2 2 3", and returns the dice in the order of the lines.
 fn read_dice(lines: [Text]) -> List<Die> {
   var set = List<Die>()
   for line in lines {
@@ -43,7 +45,7 @@ fn read_dice(lines: [Text]) -> List<Die> {
     for _ in 0..(if quantity.is_empty() { 1 } else { number(quantity) }) { set.push(labels) }
   }
 
-  set.sorted()
+  set
 }
 
 // A polynomial as the coefficient of each power, leaving out those that are 0.

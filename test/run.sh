@@ -114,3 +114,16 @@ expect_text out 'The nearest needs --within 0.5.'
 # Nor for --keep to turn down the same dice on every choice of blanks.
 expect_exit 0 timeout 3 "$PROGRAM" 6d6 --keep doubles,ones $box
 expect_text out 'Found 6 new sets'
+
+# The most dice, and a die with a great many faces, reach the file whole.
+expect_size() {
+  size="$(wc -l < out) $(tr , '\n' < out | wc -l)"
+  [ "$size" = "$1 $2" ] || { echo "expected $1 lines and $2 cells, but got $size"; exit 1; }
+}
+
+expect_exit 0 timeout 5 "$PROGRAM" 62d2 --min -1000000 --limit 1000 --csv
+expect_size 62000 248000
+expect_text err 'Stopped at 1,000 sets'
+
+expect_exit 0 timeout 5 "$PROGRAM" d2 --shapes d1000000 --csv
+expect_size 1 1000002
