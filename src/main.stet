@@ -143,6 +143,21 @@ fn run(options: Options) -> u8 {
       and not offers.sets.is_empty()
   }
 
+  // With --csv, standard output is the file for those same offers, and otherwise stays empty.
+  claim if options.csv and succeeds and result == 0 {
+    last read_request(read) returned request
+      and identical(read, options)
+      and last find_offers(_, _, wanted) returned found
+      and identical(found.request, request)
+      and wanted > options.limit
+      and not found.sets.is_empty()
+      and io.printed() == report.file_for(found.sets.keys().first_items(options.limit))
+  }
+
+  claim if options.csv and (fails BadRequest or fails TooLarge or (succeeds and result != 0)) {
+    io.printed() == []
+  }
+
   // The member is told that there's no set only if the search found none for that request, even
   // with copies allowed.
   claim before report.explain_no_sets(explained, _) {
@@ -176,7 +191,8 @@ fn run(options: Options) -> u8 {
 
   // Exit code 0 comes with a list of sets, and 1 with the news that there's none.
   claim if succeeds {
-    (result == 0 and report.describe_offers returned _)
+    (result == 0 and not options.csv and report.describe_offers returned _)
+      or (result == 0 and options.csv and report.offers_as_csv returned _)
       or (result == 1 and report.explain_no_sets returned _)
       or (result == 1 and report.explain_nearest returned _)
       or (result == 1 and report.explain_only_copies returned _)

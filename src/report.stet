@@ -140,19 +140,52 @@ pub fn describe_offers(offers: Offers, limit: Int) -> Text {
   text + found_all(offers.sets.size)
 }
 
+// What the file has for one die: "1,d4", say, and then a comma and the number on each face.
+spec fn line_for(set_number: Int, die: Die) -> [u8] {
+  signed_decimal(set_number)
+    + ",d"
+    + signed_decimal(die.size)
+    + die.flat_map(label => [','] + signed_decimal(label))
+    + "\n"
+}
+
+// The whole file for these sets, which are numbered from 1.
+pub spec fn file_for(sets: [List<Die>]) -> [u8] {
+  last = sets.last() else return []
+  file_for(sets[..sets.size - 1]) + by_shape(last).flat_map(die => line_for(sets.size, die))
+}
+
 // The sets of `describe_offers`, with a line for each die and nothing else.
 pub fn offers_as_csv(offers: Offers, limit: Int) -> Text {
   require limit >= 1
+  claim result.bytes == file_for(offers.sets.keys().first_items(limit))
 
+  // There's no word, space or quote to delete.
+  claim every byte in result.bytes { byte is '0'..='9' | '-' | 'd' | ',' | '\n' }
+
+  sets = offers.sets.keys()
+  shown = sets.first_items(limit)
   var text = ""
-  for at, set in offers.sets.keys().first_items(limit) {
-    for die in by_shape(set) { text.add(csv_line(at + 1, die)) }
+  for at, set in shown {
+    invariant text.bytes == file_for(shown[..at])
+
+    text.add(set_as_csv(at + 1, set))
   }
 
   text
 }
 
-fn csv_line(set_number: Int, die: Die) -> Text {
+fn set_as_csv(set_number: Int, set: [Die]) -> Text {
+  claim result.bytes == by_shape(set).flat_map(die => line_for(set_number, die))
+
+  var text = ""
+  for die in by_shape(set) { text.add(die_as_csv(set_number, die)) }
+  text
+}
+
+fn die_as_csv(set_number: Int, die: Die) -> Text {
+  claim result.bytes == line_for(set_number, die)
+
   var line = "{set_number},d{die.size}"
   for label in die { line.add(",{label}") }
   line + "\n"
@@ -160,6 +193,8 @@ fn csv_line(set_number: Int, die: Die) -> Text {
 
 // The "Stopped" line, if the limit leaves an offer out.
 pub fn describe_stop(offers: Offers, limit: Int) -> Text {
+  claim result.is_empty() == (offers.sets.size <= limit)
+
   if offers.sets.size > limit { "{stopped_at(limit)}\n" } else { "" }
 }
 
@@ -202,6 +237,12 @@ pub fn explain_nearest(needed: Tenths) -> Text {
 // Dice that are alike share a line.
 data Row { quantity: Int, die: Die }
 
+// The dice that the rows stand for, with "2d4" as two of them.
+spec fn written_out(rows: [Row]) -> [Die] {
+  last = rows.last() else return []
+  written_out(rows[..rows.size - 1]) + range_list(0, last.quantity).map(_ => last.die)
+}
+
 // What a member reads on a row: "2d4", say, and then the number on each face.
 spec fn words_of(row: Row) -> [List<u8>] {
   quantity = if row.quantity == 1 { [] } else { signed_decimal(row.quantity) }
@@ -224,7 +265,11 @@ fn describe_dice(dice: [Die]) -> Text {
 }
 
 // The order in which a set's dice are printed.
-fn by_shape(dice: [Die]) -> List<Die> { dice.sorted_by(die => die.size) }
+fn by_shape(dice: [Die]) -> List<Die> {
+  claim is_permutation(result, dice)
+
+  dice.sorted_by(die => die.size)
+}
 
 fn rows_of(dice: [Die]) -> List<Row> {
   // The rows stand for these dice: none is lost, added or changed.
@@ -235,6 +280,9 @@ fn rows_of(dice: [Die]) -> List<Row> {
 
   claim every row in result { row.quantity >= 1 }
 
+  // They're in the order that --csv gives them.
+  claim written_out(result) == by_shape(dice)
+
   ordered = by_shape(dice)
   var rows = List<Row>()
   for at, die in ordered {
@@ -242,6 +290,8 @@ fn rows_of(dice: [Die]) -> List<Row> {
       rows.sum(row => if row.die == kind { row.quantity } else { 0 })
         == ordered[..at].count(other => other == kind)
     }
+
+    invariant written_out(rows) == ordered[..at]
 
     if rows.size > 0 and rows[rows.size - 1].die == die {
       rows[rows.size - 1].quantity += 1
