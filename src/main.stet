@@ -143,7 +143,7 @@ fn run(options: Options) -> u8 {
       and not offers.sets.is_empty()
   }
 
-  // With --csv, standard output is the file for those same offers, and otherwise stays empty.
+  // With --csv, standard output is the file for those same offers.
   claim if options.csv and succeeds and result == 0 {
     last read_request(read) returned request
       and identical(read, options)
@@ -154,6 +154,7 @@ fn run(options: Options) -> u8 {
       and io.printed() == report.file_for(found.sets.keys().first_items(options.limit))
   }
 
+  // It stays empty if there's no set, or the request is refused.
   claim if options.csv and (fails BadRequest or fails TooLarge or (succeeds and result != 0)) {
     io.printed() == []
   }

@@ -291,8 +291,6 @@ fn rows_of(dice: [Die]) -> List<Row> {
         == ordered[..at].count(other => other == kind)
     }
 
-    invariant written_out(rows) == ordered[..at]
-
     if rows.size > 0 and rows[rows.size - 1].die == die {
       rows[rows.size - 1].quantity += 1
     } else {

@@ -14,9 +14,10 @@ proof fn judged_by_chances(
     == (exceeds_by_at_most(now.ways, now.rolls, was.ways, was.rolls, tenths)
       and exceeds_by_at_most(was.ways, was.rolls, now.ways, now.rolls, tenths))
 
+  // A chance is its count of rolls in lowest terms, and reducing two fractions keeps their gap.
   (ways_now, ways_before) = (effect.ways(set, []), effect.ways(original, []))
-  same_gap(now, was, ways_now, rolls(set), ways_before, rolls(original), tenths)
-  same_gap(was, now, ways_before, rolls(original), ways_now, rolls(set), tenths)
+  same_gap(now, was, ways_now, rolls(set), ways_before, rolls(original), tenths)  // For a rise.
+  same_gap(was, now, ways_before, rolls(original), ways_now, rolls(set), tenths)  // For a fall.
 }
 
 proof fn same_gap(first: Chance, second: Chance, a: Int, b: Int, c: Int, d: Int, tenths: Int) {
