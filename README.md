@@ -42,6 +42,7 @@ Write the original dice as `d6`, `2d6`, `0..9`, a list of faces such as `1,2,2,3
 | `--within P` | Let each kept chance differ by up to P percentage points, from 0 to 100 with at most one decimal | 0 |
 | `--distinct` | Leave out copies of the original, and show each other set once, on the fewest faces | off |
 | `--limit N` | The most sets to print, counting only those that pass | 20 |
+| `--csv` | Print only a line for each die, for a spreadsheet or a label maker | off |
 
     tmp/redice 2d6 --shapes d4,d6,d9,1d12 --max 9    # other shapes, with single digits
     tmp/redice d20 --shapes d4,d10 --count 2 --min 0 # two dice in place of one
@@ -81,6 +82,18 @@ Usual game dice take under a second, but the search grows quickly with the numbe
 
 If fewer sets pass `--keep` than `--limit` allows, every really different set has to be tried. That's quick for a few usual dice, but it takes seconds for `2d6 --min -1000000 --keep doubles`. `9d100 --keep doubles,alike,ones` is too slow to wait for, and takes about a gigabyte more memory each minute, or more with `--distinct`.
 
+## Making stickers
+With `--csv`, each line has a set's number, a die's shape, and its faces from lowest to highest. The sets and their dice are those of the usual report, in the same order, and dice that are alike get a line each.
+
+```
+$ tmp/redice 2d6 --csv > stickers.csv
+$ cat stickers.csv
+1,d6,1,2,2,3,3,4
+1,d6,1,3,4,5,6,8
+```
+
+Nothing else goes into the file, and it's empty if there's no set. Standard error tells you if a factor was left unsplit, if `--limit` cut the list short, or why there's no set. The exit code is the usual report's.
+
 ## What's proved, and what's tested
 **The offers.** The search isn't proved. Each set that it finds is **checked on every run** before it's offered, and one with the wrong totals, blanks or numbers would stop the program before any set was printed. It's **proved** that a set can only get into the list of offers if:
 - every total has exactly its original chance, counted from the faces with no use of the factors
@@ -96,8 +109,9 @@ These are **proved** too, each as far as it says:
 | Proved | Where the proof stops, and tests take over |
 |-|-|
 | The offers are judged by the request that was read from your command line. | Reading it correctly. |
-| The report's text has the first offers, as many as `--limit` allows, each under its number. The shapes and numbers there are exactly that set's dice. | The layout, the rest of the text, and sending it to the terminal. |
-| The text ends with the "Stopped" line if there are more offers than the limit, and with the "Found" line if not. The search is asked for more sets than the limit. | That the search finds the extra set if there is one, and the wording of the two lines. |
+| The usual report's text has the first offers, as many as `--limit` allows, each under its number. The shapes and numbers there are exactly that set's dice. | The layout, the rest of the text, and sending it to the terminal. |
+| With `--csv`, a run that returns 0 has printed exactly a line for each die of the first offers, as many as `--limit` allows, with its set's number, its shape and its faces. The dice are in the usual report's order, and there's nothing but digits, `-`, `d`, commas and newlines. If there's no set, or your dice or options are refused once they've been parsed, standard output is empty. | That smaller shapes come first, what goes to standard error, and a command line that can't be parsed. |
+| The usual report ends with the "Stopped" line if there are more offers than the limit, and with the "Found" line if not. The search is asked for more sets than the limit. | That the search finds the extra set if there is one, and the wording of the two lines. |
 | Without `--distinct`, a new set that the search puts forward is offered if its kept chances are near enough. | That the search puts every set forward. With `--distinct`, that only copies are left out, and which copy is shown. |
 | The `--within` that you're told you need is above the one that you gave. There's a set with your totals, blanks and limits that passes with it, and not with a tenth less. No set that the search put forward needs less. | That the search skipped no nearer set, that asking again finds that set, and writing the figure. |
 | "Found only copies" is said only with `--distinct`, and only if leaving it out gives an offer. | That all of those offers are copies. |
@@ -107,6 +121,7 @@ These are **proved** too, each as far as it says:
 
 No proof says that the program finishes, or that it accepts a request. These are also only **tested**:
 - A narrowed list is exactly the sets of the full list that pass, in the same order. It's compared with a model that lists every roll and pairs the dice off.
+- A run with `--csv` has the same sets, exit code and refusals as one without. Its lines and its warnings are compared with the usual report, read back.
 - No set is missed from the full list unless it needs a part of an unsplit factor, or the list was cut short. The search is compared with a model that uses no polynomials, on usual games such as 2d20, 4d6 and d100, and on drawn requests. The model is compared with trying every number on every face.
 - The printed factors multiply back to the printed totals, no cyclotomic factor is overlooked, and every other factor is disclosed. Floating point picks the factors to try, so that's also tested on lopsided dice, and on the widest that you can enter.
 
