@@ -95,34 +95,40 @@ $ cat stickers.csv
 Nothing else goes into the file, and it's empty if there's no set. Standard error tells you if a factor was left unsplit, if `--limit` cut the list short, or why there's no set. The exit code is the usual report's.
 
 ## What's proved, and what's tested
-**The offers.** The search isn't proved. Each set that it finds is **checked on every run** before it's offered, and one with the wrong totals, blanks or numbers would stop the program before any set was printed. It's **proved** that a set can only get into the list of offers if:
+The search isn't proved. Each set that it finds is **checked on every run** before it's offered to you, and one with the wrong totals, blanks or numbers would stop the program before any set was printed. It's **proved** that a set is offered only if:
 - every total has exactly its original chance, counted from the faces with no use of the factors
 - it has the number of dice that you asked for, each with as many faces as one of your blanks, and it uses no more blanks of a shape than you have
 - every number is within your limits
 - each chance that `--keep` names is no further from the original's than `--within`, compared exactly
 - with `--distinct`, it isn't a copy of the original or of another offer.
 
-It's also proved that no two offers are the same dice in another order, and that the original isn't one. A die is kept as the sorted list of its faces, which is checked at run time, so it can't have a negative count of a label or be written in two ways.
+It's also proved that the same dice are never offered twice in another order, and that your original is never offered. A die is kept as the sorted list of its faces, which is checked at run time, so it can't have a negative count of a label or be written in two ways.
 
-These are **proved** too, each as far as it says:
+Three things are only **tested**, and the proofs say nothing about them:
+- that your command line is read correctly. The proofs are about the request as it was read.
+- that the search finds every set. So "Found 2 new sets", "Found no new set" and "The nearest needs" are proved only of the sets that it found.
+- that the usual report reaches your terminal, and that you're told if any output is lost.
 
-| Proved | Where the proof stops, and tests take over |
+With those gaps, these are **proved** too:
+
+| Proved | Only tested |
 |-|-|
-| The offers are judged by the request that was read from your command line. | Reading it correctly. |
-| The usual report's text has the first offers, as many as `--limit` allows, each under its number. The shapes and numbers there are exactly that set's dice. | The layout, the rest of the text, and sending it to the terminal. |
-| With `--csv`, a run that returns 0 has printed exactly a line for each die of the first offers, as many as `--limit` allows, with its set's number, its shape and its faces. The dice are in the usual report's order, and there's nothing but digits, `-`, `d`, commas and newlines. If there's no set, or your dice or options are refused once they've been parsed, standard output is empty. | That smaller shapes come first, what goes to standard error, and a command line that can't be parsed. |
-| The usual report ends with the "Stopped" line if there are more offers than the limit, and with the "Found" line if not. The search is asked for more sets than the limit. | That the search finds the extra set if there is one, and the wording of the two lines. |
-| Without `--distinct`, a new set that the search puts forward is offered if its kept chances are near enough. | That the search puts every set forward. With `--distinct`, that only copies are left out, and which copy is shown. |
-| The `--within` that you're told you need is above the one that you gave. There's a set with your totals, blanks and limits that passes with it, and not with a tenth less. No set that the search put forward needs less. | That the search skipped no nearer set, that asking again finds that set, and writing the figure. |
-| "Found only copies" is said only with `--distinct`, and only if leaving it out gives an offer. | That all of those offers are copies. |
-| The usual report that there's no set is made only if there are no offers for your request, even with copies allowed. A run that gets to the end returns 0 with a list of sets, or 1 with that report or one of the two above. | That the search found every set, that the right one of the three is chosen, and the exit codes of a refusal or of lost output. |
-| If the program decides that there are too few blanks, that `--min` is too high or that `--max` is too low, then no dice at all meet your request. | That the reason printed is a true one. The fourth reason, that the faces can't multiply to a multiple of some number, is only tested. |
+| The usual report lists the first offers, as many as `--limit` allows, each under its number and with exactly its shapes and faces. | The layout, and the rest of the text. |
+| With `--csv`, a run that exits with 0 has printed exactly a line for each die of those same offers: its set's number, its shape and its faces. The dice are in the usual report's order, and there's nothing but digits, `-`, `d`, commas and newlines. | That smaller shapes come first, and all that goes to standard error, including "Stopped". |
+| With `--csv`, standard output is empty if there's no set, or if your dice or options are refused. | The same for a command line that can't be parsed, as with an unknown option or `--count 0`. |
+| The usual report ends with "Stopped" if there are more offers than `--limit`, and with "Found" if not. The search is asked for more sets than the limit, so that it can tell. | The wording of the two lines. |
+| Without `--distinct`, each new set that the search finds is offered if it passes `--keep`. | With `--distinct`, that only copies are left out, and which copy is shown. |
+| The `--within` that you're told you need is above the one that you gave. Some set with your totals, blanks and limits passes with it, and not with a tenth less. No new set that `--keep` turned down needs less. | That asking again shows that set, and printing the figure. |
+| "Found only copies" is said only with `--distinct`, and only if a set is offered without it. | That all of those sets are copies. |
+| "No set exists" and "Found no new set" are said only if there are no offers, even with copies allowed. | That the right last line is chosen when there's nothing to show. |
+| A search that gets to the end exits with 0 if it lists sets, and with 1 if it says that it has none to show. | The exit codes of a refusal and of lost output. |
+| If the program decides that there are too few blanks, that `--min` is too high or that `--max` is too low, then no dice at all meet your request. | That it names the right reason. Also the whole of the fourth reason, that the numbers of faces can't multiply to a multiple of some number. |
 | The fractions worked out for doubles, "all alike" and "at least one 1" are exact, for any dice. | Printing them under the right set, their percentages, and "up" or "down". |
 
 No proof says that the program finishes, or that it accepts a request. These are also only **tested**:
 - A narrowed list is exactly the sets of the full list that pass, in the same order. It's compared with a model that lists every roll and pairs the dice off.
 - A run with `--csv` has the same sets, exit code and refusals as one without. Its lines and its warnings are compared with the usual report, read back.
-- No set is missed from the full list unless it needs a part of an unsplit factor, or the list was cut short. The search is compared with a model that uses no polynomials, on usual games such as 2d20, 4d6 and d100, and on drawn requests. The model is compared with trying every number on every face.
+- No set is missed from the full list, the one without `--keep` or `--distinct`, unless it needs a part of an unsplit factor, or the list was cut short. The search is compared with a model that uses no polynomials, on usual games such as 2d20, 4d6 and d100, and on drawn requests. The model is compared with trying every number on every face.
 - The printed factors multiply back to the printed totals, no cyclotomic factor is overlooked, and every other factor is disclosed. Floating point picks the factors to try, so that's also tested on lopsided dice, and on the widest that you can enter.
 
 Drawn requests have up to four original dice with 300 rolls, and up to five new dice with 1,300 rolls. They vary every option, and the tests read the report back as you would. Larger requests have only a few examples.
