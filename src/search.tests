@@ -1,3 +1,4 @@
+import tasks
 import ./draws { draw }
 import ./factoring { factor_totals }
 import ./helpers { SmallDie, dice_of, rolls_alike }
@@ -171,4 +172,15 @@ test "--distinct picks the model's sets from boxes where blanks are scarce" {
   expected = without_copies(full, request.original)
   expect 0 < expected.size < full.size
   expect offered(Request { ..request, distinct: true }) == expected
+}
+
+// Fails with a StopReport if the search needs more than this many bytes at once.
+fn offered_in(bytes: Int, request: Request) -> List<List<Die>> {
+  tasks.isolated(limits: tasks.Limits { memory: bytes }, () => offered(request, wanted: 21))
+}
+
+test "the thousands of sets that --keep turns down take no memory" {
+  set_time_limit(120s)
+  request = request_for("3d100", [(100, 3)], count: 3, min: 1, max: none)
+  expect offered_in(bytes: 1 << 20, Request { ..request, keep: [:doubles] }).is_empty()
 }
