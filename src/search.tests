@@ -1,5 +1,6 @@
 import tasks
 import ./draws { draw }
+import ./effects { Effect }
 import ./factoring { factor_totals }
 import ./helpers { SmallDie, dice_of, rolls_alike }
 import ./model { every_new_set, rising_lists, without_copies }
@@ -183,4 +184,21 @@ test "the thousands of sets that --keep turns down take no memory" {
   set_time_limit(120s)
   request = request_for("3d100", [(100, 3)], count: 3, min: 1, max: none)
   expect offered_in(bytes: 1 << 20, Request { ..request, keep: [:doubles] }).is_empty()
+}
+
+// The sets of each request differ in another way: by their groupings, their blanks or their
+// placements.
+test "a search with --keep needs room only for the sets that pass" {
+  set_time_limit(120s)
+  request = each(
+    request_for("3d36", [(36, 3)], count: 3, min: 1, max: none),
+    request_for("5d20", [(20, 5)], count: 5, min: 0, max: 25),
+    request_for("4d20", [(20, 4), (40, 4)], count: 4, min: 1, max: none),
+    request_for("3d12", [(8, 3), (12, 3), (18, 3), (24, 3)], count: 3, min: 0, max: none),
+    request_for("2d6", [(6, 2)], count: 2, min: -5000, max: none),
+  )
+
+  narrowed = Request { ..request, keep: Effect.all, distinct: each(false, true) }
+  expect offered(request, wanted: 1000).size == 1000
+  expect offered_in(bytes: 512 << 10, narrowed).size <= 20
 }
