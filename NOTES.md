@@ -19,6 +19,7 @@ None.
 13. The `--within` that I'm told I need shows a set, and a tenth less shows none.
 14. With `--csv`, the lines give exactly the dice of the usual report's sets, face for face, with none lost or added. The sets' numbers, the order of their dice and the exit code are the usual report's too.
 15. With `--csv`, the file has nothing in it that I must delete before I import it.
+16. Waiting longer for `--keep` never costs me more memory for sets that I won't be shown.
 
 ## Other rules that a user would notice
 - A shape with no quantity, such as `d12`, is a supply, and `1d12` is one blank.

@@ -1,4 +1,5 @@
 // Chooses which of the member's blanks a set is made from.
+import ./dice { Die }
 
 // Visits each choice of `count` blanks whose number of rolls is a multiple of `weight`, as no other
 // can give the same chances. A choice lists the blanks' faces, fewest first. Choices that need a
@@ -29,6 +30,38 @@ pub fn smallest_blanks(blanks: Map<Int, Int>, count: Int, weights: Set<Int>) -> 
   }
 
   useful
+}
+
+// Whether no copy of the set can be made from these blanks with fewer faces. If one can, then some
+// die can give up its blank, and perhaps take another die's, which may take a third's, until the
+// last takes a spare blank that's smaller than the one given up.
+pub fn is_on_smallest_blanks(set: [Die], blanks: Map<Int, Int>) -> Bool {
+  spare = blanks.keys().filter(faces => set.count(die => die.size == faces) < blanks[faces])
+  weights = set.map(die => fewest_faces(die))
+  for given_up in Set.of(set.map(die => die.size)) {
+    var vacated = Set.of([given_up]), waiting: List<Size> = [given_up]
+    while waiting.pop() is some(shape) {
+      for at, die in set {
+        if die.size != shape { continue }
+        if spare.any(faces => faces < given_up and faces % weights[at] == 0) { return false }
+        for other in set {
+          if other.size % weights[at] == 0 and vacated.add(other.size) { waiting.push(other.size) }
+        }
+      }
+    }
+  }
+
+  true
+}
+
+// The smallest blank that can show the die's numbers with the same chances.
+fn fewest_faces(die: Die) -> Int {
+  var repeats: Int = die.size
+  for at in 1..die.size {
+    if die[at] != die[at - 1] { repeats = repeats.gcd(at) }
+  }
+
+  die.size / repeats
 }
 
 // The part of `weight` that other dice have to supply, beside one with this many faces.

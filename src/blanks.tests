@@ -1,4 +1,6 @@
+import random
 import ./draws { draw }
+import ./helpers { dice_of }
 import ./model { every_choice_of_blanks }
 
 fn choices(blanks: [(Int, Int)], count: Int, weight: Int) -> List<List<Int>> {
@@ -40,4 +42,33 @@ test "a drawn box gives each suitable choice once, with larger blanks later" (
 
   box = request.blanks.map((faces, quantity) => (faces, quantity))
   expect choices(box, request.count, weight) == expected.sorted_by(choice => choice.reversed())
+}
+
+// Whether dice with these weights can each have one of the blanks.
+fn can_share(weights: [Int], shapes: [Int]) -> Bool {
+  weight = weights.first() else return true
+  any at in 0..shapes.size {
+    shapes[at] % weight == 0 and can_share(weights[1..], shapes[..at] + shapes[at + 1..])
+  }
+}
+
+test "a set is on the smallest blanks just if no choice that suits it has fewer faces" (seed: Int) {
+  var rng = random.new(seed)
+  request = draw(seed).request
+  all = every_choice_of_blanks(request)
+  for shapes in all {
+    weights = shapes.map(faces => faces.gcd(rng.between(1, 60)))
+    set: List<Die> = List.filled_by(shapes.size, at => {
+      List.filled_by(Size(shapes[at]), face => face * weights[at] / shapes[at])
+    })
+
+    expect is_on_smallest_blanks(set, request.blanks)
+      == not all.any(other => other.sum() < shapes.sum() and can_share(weights, other))
+  }
+}
+
+test "a die may move to a larger blank, to let another move to a smaller one" {
+  box = Map.of_pairs([(4, 1), (6, 1), (12, 1)])
+  expect not is_on_smallest_blanks(dice_of("0,0,1,1 0,0,0,1,1,1,2,2,2,3,3,3"), box)
+  expect is_on_smallest_blanks(dice_of("0..3 0,0,0,1,1,1,2,2,2,3,3,3"), box)
 }

@@ -1,7 +1,7 @@
 // The whole search: patterns, then blanks, then groupings, then placements.
 part proofs/search
 
-import ./blanks { for_each_choice, smallest_blanks }
+import ./blanks { for_each_choice, is_on_smallest_blanks, smallest_blanks }
 import ./copies { Signature, signature }
 import ./dice { Die, highest_total, lowest_total }
 import ./factoring { Factoring, Powers }
@@ -68,42 +68,60 @@ fn propose_sets(edit offers: Offers, request: Request, factoring: Factoring, wan
   // the likeliest to leave factors that suit the other blanks.
   var patterns = find_patterns(factoring, request.blanks.keys(), ceiling - request.min)
   patterns.sort_by(pattern => (-pattern.weight(), strangeness(pattern, factoring)))
+  weights = Set.of(patterns.map(pattern => pattern.weight()))
+  smallest = smallest_blanks(request.blanks, request.count, weights)
+  groupings = Groupings { request, factoring, patterns, smallest }
 
-  blanks = if request.distinct {
-    smallest_blanks(
-      request.blanks,
-      request.count,
-      Set.of(patterns.map(pattern => pattern.weight())),
-    )
-  } else {
-    request.blanks
-  }
-
-  // Of the choices of blanks that suit some patterns, the one with the fewest faces is met first.
-  // That's because it's no larger than any other, blank for blank, when both are in order of size.
-  var groupings = List<List<Die>>(), smallest = Map<Signature, List<Int>>()
-  for_each_choice(blanks, request.count, factoring.weight(), shapes => {
-    for_each_grouping(factoring, patterns, shapes, grouping => {
-      if request.distinct and smallest.get_or_insert(signature(grouping), shapes) != shapes {
-        return
-      }
-
-      groupings.push(grouping)
-      _ = collect(edit offers, first_placement(grouping, low, request.min, ceiling), wanted)
-    })
+  // --keep can turn down more groupings than memory holds, so with it they're found twice.
+  var remembered = List<List<Die>>()
+  groupings.for_each(grouping => {
+    if request.keep.is_empty() { remembered.push(grouping) }
+    _ = collect(edit offers, first_placement(grouping, low, request.min, ceiling), wanted)
   })
 
-  // Copies have the same chances. So if a grouping is too far off however it's placed, so are they.
-  var too_far = Set<Signature>()
-  for grouping in groupings {
-    if not too_far.is_empty() and too_far.has(signature(grouping)) { continue }
-    var is_any_near = false
-    for_each_placement(grouping, low, request.min, ceiling, set => {
-      if collect(edit offers, set, wanted) { is_any_near = true }
-    })
+  // If every die has to count from --min, there's no other placement.
+  if request.count * request.min == low { return }
+  if request.keep.is_empty() {
+    for grouping in remembered {
+      for_each_placement(grouping, low, request.min, ceiling, set => {
+        _ = collect(edit offers, set, wanted)
+      })
+    }
 
-    if not is_any_near { too_far.add(signature(grouping)) }
+    return
   }
+
+  // Copies have the same chances. So a grouping is only worth placing on larger blanks if it was
+  // near enough on the smallest.
+  var near = Set<Signature>()
+  groupings.for_each(grouping => {
+    if not is_on_smallest_blanks(grouping, smallest) and not near.has(signature(grouping)) {
+      return
+    }
+
+    for_each_placement(grouping, low, request.min, ceiling, set => {
+      if collect(edit offers, set, wanted) { near.add(signature(grouping)) }
+    })
+  })
+}
+
+// The groupings that a request allows, on every choice of blanks.
+type Groupings {
+  request: read Request,
+  factoring: read Factoring,
+  patterns: [Pattern],
+  smallest: read Map<Int, Int>,  // The blanks that a set with the fewest faces may use.
+}
+
+// Of the choices of blanks that suit some patterns, the one with the fewest faces is met first.
+// That's because it's no larger than any other, blank for blank, when both are in order of size.
+fn Groupings.for_each<E>(self, visit: fn([Die]) fails E) {
+  blanks = if @request.distinct { @smallest } else { @request.blanks }
+  for_each_choice(blanks, @request.count, @factoring.weight(), shapes => {
+    for_each_grouping(@factoring, @patterns, shapes, grouping => {
+      if not @request.distinct or is_on_smallest_blanks(grouping, @smallest) { visit(grouping) }
+    })
+  })
 }
 
 // Returns whether the set's kept chances are near enough.
