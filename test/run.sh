@@ -127,3 +127,10 @@ expect_text err 'Stopped at 1,000 sets'
 
 expect_exit 0 timeout 5 "$PROGRAM" d2 --shapes d1000000 --csv
 expect_size 1 1000002
+
+# Over 10,000 sets keep a role-playing set's chance of a 1, but millions that don't come first.
+role_playing='d4 d6 d8 d10 d12 d20 d100'
+for options in '--limit 1' '' '--distinct'; do
+  expect_exit 0 timeout 5 "$PROGRAM" $role_playing --keep ones $options
+  expect_text out 'Stopped at'
+done
