@@ -134,3 +134,13 @@ for options in '--limit 1' '' '--distinct'; do
   expect_exit 0 timeout 5 "$PROGRAM" $role_playing --keep ones $options
   expect_text out 'Stopped at'
 done
+
+# Nor does a member wait with any other handful of those dice, or with other blanks.
+for small in '' d4 d6 '2d4 d6' '3d6 d4'; do
+  for large in 'd8 d10 d12 d20 d100' 'd8 d12 2d20 d100' '2d8 2d10 2d12 2d20' 'd10 d12 d20 2d100'; do
+    for options in '' --distinct '--within 0.1' '--shapes d6,d8,d12,d20,d100' '--max 100'; do
+      expect_exit 0 timeout 5 "$PROGRAM" $small $large --keep ones $options
+      expect_text out 'Stopped at 20 sets'
+    done
+  done
+done
