@@ -2,14 +2,17 @@
 import ./blanks { weight_left }
 import ./dice { Die }
 import ./factoring { Factoring, Powers }
+import ./ones { Forecast, misses_of }
 import ./patterns { Pattern }
 
 // Visits each way to give every blank a pattern, so that no factor is left over. `shapes` has each
-// blank's faces, in order. The dice that are visited count from 0.
+// blank's faces, in order. The dice that are visited count from 0. With a forecast, it skips
+// groupings that are sure to fail `--keep ones`.
 pub fn for_each_grouping<E>(
   factoring: Factoring,
   patterns: [Pattern],
   shapes: [Int],
+  take forecast: Forecast?,
   visit: fn([Die]) fails E,
 ) {
   require shapes.size >= 1 and shapes.is_sorted()
@@ -17,8 +20,8 @@ pub fn for_each_grouping<E>(
   var positions = Map<Powers, Int>()
   for at, pattern in patterns { positions[pattern.powers] = at }
   widest = patterns.map(pattern => pattern.width()).max() else panic("1 is always a pattern")
-  var search = Search { patterns, positions, widest, shapes }
-  _ = search.share(factoring.powers, factoring.weight(), factoring.width(), visit)
+  var search = Search { patterns, positions, widest, shapes, forecast }
+  _ = search.share(factoring.powers, factoring.weight(), factoring.width(), misses: 1, visit)
 }
 
 type Search {
@@ -26,18 +29,21 @@ type Search {
   positions: Map<Powers, Int>,
   widest: Int,
   shapes: [Int],
+  forecast: Forecast?,
   chosen: List<Int> = [],  // The position of each blank's pattern, so far.
-  // For a blank and the factors left, a position from which on no pattern leads anywhere.
-  dead_ends: Map<(Int, Powers), Int> = Map(),
+  // For a blank, the factors left and the misses, a position from which on no pattern leads
+  // anywhere.
+  dead_ends: Map<(Int, Powers, Int), Int> = Map(),
 }
 
 // Shares out the factors that are `left`, which have this weight and width. Returns whether there
-// was any way.
+// was any way. `misses` is the product of the chosen patterns' misses, or 1 if there's no forecast.
 fn Search.share<E>(
   edit self,
   left: Powers,
   weight: Int,
   width: Int,
+  misses: Int,
   visit: fn([Die]) fails E,
 ) -> Bool {
   claim if succeeds { @chosen.size == old @chosen.size }
@@ -46,6 +52,9 @@ fn Search.share<E>(
   blank: Int = @chosen.size
   faces = @shapes[blank]
   if width > (@shapes.size - blank) * @widest { return false }
+  if edit @forecast is some(forecast) and not forecast.may_pass(@shapes[blank..], weight, misses) {
+    return false
+  }
 
   // Blanks of one shape take patterns in order, so that swapping two doesn't make a new grouping.
   first = if blank > 0 and @shapes[blank - 1] == faces { @chosen[blank - 1] } else { 0 }
@@ -57,7 +66,7 @@ fn Search.share<E>(
   }
 
   var found = false
-  end = @dead_ends.get((blank, left)) else @patterns.size
+  end = @dead_ends.get((blank, left, misses)) else @patterns.size
   for at in first..end {
     pattern = @patterns[at]
     if faces % pattern.weight() != 0 or not is_within(pattern.powers, left) { continue }
@@ -65,12 +74,13 @@ fn Search.share<E>(
     if not can_carry(@shapes[blank + 1..], other_weight) { continue }
 
     others = List.filled_by(left.size, factor => left[factor] - pattern.powers[factor])
+    more_misses = if @forecast is none { 1 } else { misses * misses_of(pattern) }
     @chosen.push(at)
-    if @share(others, other_weight, width - pattern.width(), visit) { found = true }
+    if @share(others, other_weight, width - pattern.width(), more_misses, visit) { found = true }
     @chosen.truncate(blank)
   }
 
-  if not found { @dead_ends[(blank, left)] = min(first, end) }
+  if not found { @dead_ends[(blank, left, misses)] = min(first, end) }
   found
 }
 

@@ -6,7 +6,7 @@ fn groupings(original: Str, shapes: [Int]) -> List<List<Die>> {
   factoring = factor_totals(dice_of(original))
   var found = List<List<Die>>()
   patterns = find_patterns(factoring, shapes, width: 100)
-  for_each_grouping(factoring, patterns, shapes, set => found.push(set.sorted()))
+  for_each_grouping(factoring, patterns, shapes, forecast: none, set => found.push(set.sorted()))
   found.sorted()
 }
 

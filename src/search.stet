@@ -7,6 +7,7 @@ import ./dice { Die, highest_total, lowest_total }
 import ./factoring { Factoring, Powers }
 import ./groupings { for_each_grouping }
 import ./offers { Offers, fits_blanks, within_limits }
+import ./ones { Forecast, forecast_for }
 import ./patterns { Pattern, find_patterns }
 import ./placements { for_each_placement }
 import ./request { Request }
@@ -72,9 +73,18 @@ fn propose_sets(edit offers: Offers, request: Request, factoring: Factoring, wan
   smallest = smallest_blanks(request.blanks, request.count, weights)
   groupings = Groupings { request, factoring, patterns, smallest }
 
+  // A forecast skips no set that passes. But if none does, the nearest may be one that it skipped.
+  if forecast_for(request, factoring, patterns) is some(forecast) {
+    groupings.for_each(forecast, grouping => {
+      _ = collect(edit offers, first_placement(grouping, low, request.min, ceiling), wanted)
+    })
+
+    if not offers.sets.is_empty() { return }
+  }
+
   // --keep can turn down more groupings than memory holds, so with it they're found twice.
   var remembered = List<List<Die>>()
-  groupings.for_each(grouping => {
+  groupings.for_each(forecast: none, grouping => {
     if request.keep.is_empty() { remembered.push(grouping) }
     _ = collect(edit offers, first_placement(grouping, low, request.min, ceiling), wanted)
   })
@@ -94,7 +104,7 @@ fn propose_sets(edit offers: Offers, request: Request, factoring: Factoring, wan
   // Copies have the same chances. So a grouping is only worth placing on larger blanks if it was
   // near enough on the smallest.
   var near = Set<Signature>()
-  groupings.for_each(grouping => {
+  groupings.for_each(forecast: none, grouping => {
     if not is_on_smallest_blanks(grouping, smallest) and not near.has(signature(grouping)) {
       return
     }
@@ -115,13 +125,21 @@ type Groupings {
 
 // Of the choices of blanks that suit some patterns, the one with the fewest faces is met first.
 // That's because it's no larger than any other, blank for blank, when both are in order of size.
-fn Groupings.for_each<E>(self, visit: fn([Die]) fails E) {
+fn Groupings.for_each<E>(self, forecast: Forecast?, visit: fn([Die]) fails E) {
   blanks = if @request.distinct { @smallest } else { @request.blanks }
   for_each_choice(blanks, @request.count, @factoring.weight(), shapes => {
-    for_each_grouping(@factoring, @patterns, shapes, grouping => {
+    // A set with too many rolls has to be reached, as it refuses the request even if it would fail.
+    usable = if can_count_rolls(shapes) { forecast } else { none }
+    for_each_grouping(@factoring, @patterns, shapes, usable, grouping => {
       if not @request.distinct or is_on_smallest_blanks(grouping, @smallest) { visit(grouping) }
     })
   })
+}
+
+fn can_count_rolls(shapes: [Int]) -> Bool {
+  var rolls = 1
+  for faces in shapes { rolls = rolls.checked_mul(faces) else return false }
+  true
 }
 
 // Returns whether the set's kept chances are near enough.

@@ -3,7 +3,7 @@ import ./draws { draw }
 import ./effects { Effect }
 import ./factoring { factor_totals }
 import ./helpers { SmallDie, dice_of, rolls_alike }
-import ./model { every_new_set, rising_lists, without_copies }
+import ./model { every_new_set, is_near, rising_lists, without_copies }
 import ./polynomial { Polynomial, wrapping_multiply }
 
 fn request_for(original: Str, blanks: [(Int, Int)], count: Int, min: Int, max: Int?) -> Request {
@@ -173,6 +173,31 @@ test "--distinct picks the model's sets from boxes where blanks are scarce" {
   expected = without_copies(full, request.original)
   expect 0 < expected.size < full.size
   expect offered(Request { ..request, distinct: true }) == expected
+}
+
+// These dice all count from 1, so the search skips the groupings that it foresees will fail.
+test "--keep ones skips no set that passes, and knows the nearest if none does" {
+  set_time_limit(120s)
+  request = each(
+    request_for("d4 d6 d10", [(4, 3), (6, 3), (10, 3), (12, 1)], count: 3, min: 1, max: none),
+    request_for("2d12", [(6, 2), (8, 2), (12, 1), (18, 2), (24, 2)], count: 2, min: 1, max: 15),
+    request_for("3d4", [(2, 3), (8, 3)], count: 3, min: 1, max: none),
+    request_for("2d6", [(4, 2), (9, 2)], count: 2, min: 1, max: none),
+    request_for("1,1,2 1,2,2 d8", [(3, 2), (6, 3), (12, 1)], count: 3, min: 1, max: none),
+    request_for("0..5 2..7", [(4, 2), (6, 2), (9, 2)], count: 2, min: 1, max: none),
+    request_for("1,1 d4 1,3,5", [(2, 3), (3, 3), (6, 3)], count: 3, min: 1, max: none),
+  )
+
+  listed = Request { ..request, distinct: each(false, true) }
+  narrowed = Request { ..listed, keep: [:a_one], within: each(0, 10, 28, 60, 250) }
+  all = offered(listed)
+  offers = find_offers(narrowed, factor_totals(request.original), wanted: 100_000)
+  expect offers.sets.keys() == all.filter(set => is_near(set, narrowed, narrowed.within))
+  if offers.sets.is_empty() {
+    needed = offers.nearest else panic("each request has a set")
+    expect all.any(set => is_near(set, narrowed, needed))
+    expect not all.any(set => is_near(set, narrowed, needed - 1))
+  }
 }
 
 // Fails with a StopReport if the search needs more than this many bytes at once.

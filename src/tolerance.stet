@@ -51,7 +51,7 @@ pub fn tolerance_needed(
 }
 
 // This is rounded up, so the chances are within a tolerance just if it's at least this.
-fn tenths_apart(a: Chance, b: Chance) -> Tenths { max(tenths_above(a, b), tenths_above(b, a)) }
+pub fn tenths_apart(a: Chance, b: Chance) -> Tenths { max(tenths_above(a, b), tenths_above(b, a)) }
 
 // Whole tenths are taken out first, since 1000 times a cross product may not fit in 128 bits.
 fn tenths_above(a: Chance, b: Chance) -> Int {
