@@ -761,3 +761,21 @@ test "drawn requests for --csv meet every warning, and none" with scenarios {
     }
   })
 }
+
+test "a space in place of a comma in --shapes is refused" with scenarios {
+  with_tool(() => {
+    outcome = run_command("2d6 --shapes d12 d6 --csv")
+    expect outcome.exit_code == 2 and outcome.stdout == ""
+    expect outcome.stderr.contains("\"d6\"") and outcome.stderr.contains("commas")
+  })
+}
+
+test "a die may follow --shapes if it's the first, or if another option comes between"
+    with scenarios {
+  expect_csv("d6 --shapes d6 --min 1 d6", ["1,d6,1,2,2,3,3,4", "1,d6,1,3,4,5,6,8"])
+  expect_csv("--shapes d4,d9 2d6", [
+    "1,d4,1,2,4,5", "1,d9,1,2,3,3,4,5,5,6,7",
+    "2,d4,1,2,2,3", "2,d9,1,3,3,5,5,5,7,7,9",
+    "3,d4,1,4,4,7", "3,d9,1,2,2,3,3,3,4,4,5",
+  ])
+}
