@@ -1,4 +1,5 @@
 // These tests run the real main on a simulated machine.
+import random
 import server/scenarios { CommandResult, run_command }
 import ./cyclotomic { cyclotomic }
 import ./draws { Draw, draw, draw_narrowed }
@@ -778,4 +779,33 @@ test "a die may follow --shapes if it's the first, or if another option comes be
     "2,d4,1,2,2,3", "2,d9,1,3,3,5,5,5,7,7,9",
     "3,d4,1,4,4,7", "3,d9,1,2,2,3,3,3,4,4,5",
   ])
+}
+
+test "the order of the arguments doesn't matter, unless a later die could be meant as a shape" (
+  seed: Int,
+) with scenarios {
+  set_time_limit(120s)
+  var rng = random.new(seed)
+  dice: List<Text> = rng.sample(["d2", "2d2", "0..2", "-1,0,1"], Size(rng.between(1, 3)))
+  shapes: List<Text> = rng.sample(["--shapes d2,d6", "--shapes=d3"], Size(rng.between(1, 2)))
+  others: List<Text> = ["--csv", "--distinct", "--min -1", "--limit=3", "--count 9 --count 3"]
+  options = shapes + others.filter(_ => rng.chance(0.4))
+  var parts = dice + options
+  rng.shuffle(edit parts)
+
+  first_die = parts.find_where(part => dice.has(part)) else panic("there's a die")
+  var strays = List<Text>()
+  for at in first_die + 1..parts.size {
+    if dice.has(parts[at]) and shapes.has(parts[at - 1]) { strays.push(parts[at]) }
+  }
+
+  with_tool(() => {
+    outcome = run_command(parts.join(" "))
+    if strays.first() is some(stray) {
+      expect outcome.exit_code == 2 and outcome.stdout == ""
+      expect outcome.stderr.contains("\"{stray}\"") and outcome.stderr.contains("commas")
+    } else {
+      expect outcome.exit_code != 2 and outcome == run_command((dice + options).join(" "))
+    }
+  })
 }
