@@ -44,6 +44,8 @@ Write the original dice as `d6`, `2d6`, `0..9`, a list of faces such as `1,2,2,3
 | `--limit N` | The most sets to print, counting only those that pass | 20 |
 | `--csv` | Print only a line for each die, for a spreadsheet or a label maker | off |
 
+Shapes are joined by commas, with no spaces. `2d6 --shapes d12 d6` is refused, since the `d6` could be a shape or a third die. That slip isn't caught if `--shapes` comes before all the dice: `--shapes d12 d6 2d6` is read as three original dice.
+
     tmp/redice 2d6 --shapes d4,d6,d9,1d12 --max 9    # other shapes, with single digits
     tmp/redice d20 --shapes d4,d10 --count 2 --min 0 # two dice in place of one
     tmp/redice 1,1,2,4 d4                            # leaves a factor unsplit, and says so

@@ -35,6 +35,30 @@ Options is cli.Cli {
 
 type BadRequest { message: Text }
 
+// The options that take no value.
+const flags: List<Text> = ["--csv", "--distinct"]
+
+// In `2d6 --shapes d12 d6`, the d6 is likely meant as a shape. Options has lost the order of the
+// arguments, so this looks at them again, once they're known to parse.
+fn refuse_stray_die(arguments: [Text]) {
+  var at = 0, has_dice = false, follows_shapes = false
+  while arguments.get(at) is some(word) and word != "--" {
+    if word.starts_with("--") {
+      (name, value) = word.cut('=')
+      follows_shapes = has_dice and name == "--shapes"
+      at += if value is none and not flags.has(name) { 2 } else { 1 }
+    } else if follows_shapes {
+      fail BadRequest {
+        message: "\"{word}\" comes straight after --shapes, but shapes are joined by commas, as in "
+          + "d4,d6. If it's an original die, put it before --shapes",
+      }
+    } else {
+      has_dice = true
+      at += 1
+    }
+  }
+}
+
 // Returns the dice in order, so the first has the lowest label.
 fn read_original(words: [Text]) -> List<Die> {
   var original = List<Die>()
@@ -129,7 +153,7 @@ fn warn(text: Str) {
   }
 }
 
-fn run(options: Options) -> u8 {
+fn run(options: Options, arguments: [Text]) -> u8 {
   // The offers are judged by the request that was read, and the search is asked for enough of them
   // to tell whether the limit leaves any out.
   claim before report.describe_offers(offers, limit) {
@@ -202,6 +226,7 @@ fn run(options: Options) -> u8 {
   // Console.print would hide a write that failed.
   claim never uses Console except [io.with_stdout]
 
+  refuse_stray_die(arguments)
   request = read_request(options)
   factoring = factor_totals(request.original)
   if not options.csv {
@@ -238,7 +263,7 @@ fn run(options: Options) -> u8 {
 
 fn main() -> u8 {
   options = cli.read<Options>("redice") catch e { return cli.report(e) }
-  run(options) catch e {
+  run(options, Env.args().map(argument => "{argument}")) catch e {
     match e {
       BadRequest(bad) => io.report(2, "redice: {system.unquoted_line(bad.message)}")
       TooLarge(_) => io.report(

@@ -768,6 +768,7 @@ test "a space in place of a comma in --shapes is refused" with scenarios {
     outcome = run_command("2d6 --shapes d12 d6 --csv")
     expect outcome.exit_code == 2 and outcome.stdout == ""
     expect outcome.stderr.contains("\"d6\"") and outcome.stderr.contains("commas")
+    expect run_command("2d6 --shapes d12 -- d6") == run_command("3d6 --shapes d12")
   })
 }
 
