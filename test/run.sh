@@ -144,3 +144,10 @@ for small in '' d4 d6 '2d4 d6' '3d6 d4'; do
     done
   done
 done
+
+# Single digits can't hold all of a d20's factors, on any choice of blanks.
+for request in 'd4 d6 d8 d10 d12 d20 --count 14' 'd4 d6 d8 d10 d12 d20 --count 10' \
+  '2d20 8d4 8d10 --shapes d4,d6,d8,d10,d12,d20'; do
+  expect_exit 1 timeout 2 "$PROGRAM" $request --min 0 --max 9
+  expect_text out 'Found no new set'
+done
