@@ -151,3 +151,19 @@ for request in 'd4 d6 d8 d10 d12 d20 --count 14' 'd4 d6 d8 d10 d12 d20 --count 1
   expect_exit 1 timeout 2 "$PROGRAM" $request --min 0 --max 9
   expect_text out 'Found no new set'
 done
+
+# Whatever keeps the factors from being shared out, it's as quick to find with a full box. In the
+# first loop a factor fits on no die. In the second each fits on some, but they can't all be placed.
+for pair in 'd20 d6:6' 'd20 d12 d8:9' '2d20 d10:8' 'd30 d8 d6:7' 'd100 d4:20' 'd100 d20 d12:30'; do
+  for options in '--count 12' '--count 18 --distinct' '--count 24 --keep doubles'; do
+    expect_exit 1 timeout 2 "$PROGRAM" ${pair%:*} 3d4 --max "${pair#*:}" $options $box
+    expect_text out 'Found no new set'
+  done
+done
+
+for request in 'd8 8d10 --max 6 --count 15' '8d20 3d6 --max 10 --count 18' \
+  'd4 d6 d8 8d10 d12 --max 7 --count 17' 'd4 8d6 2d12 2d20 --max 10 --count 13' \
+  '2d30 2d100 --max 50 --count 8'; do
+  expect_exit 1 timeout 2 "$PROGRAM" $request $box
+  expect_text out 'Found no new set'
+done
