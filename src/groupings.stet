@@ -73,7 +73,7 @@ fn Search.share<E>(
     other_weight = weight / pattern.weight()
     if not can_carry(@shapes[blank + 1..], other_weight) { continue }
 
-    others = List.filled_by(left.size, factor => left[factor] - pattern.powers[factor])
+    others = without(left, pattern.powers)
     more_misses = if @forecast is none { 1 } else { misses * misses_of(pattern) }
     @chosen.push(at)
     if @share(others, other_weight, width - pattern.width(), more_misses, visit) { found = true }
@@ -88,7 +88,11 @@ fn Search.dice_from(self, chosen: [Int]) -> List<Die> {
   List.filled_by(chosen.size, blank => @patterns[chosen[blank]].on_blank(@shapes[blank]))
 }
 
-fn is_within(part: Powers, whole: Powers) -> Bool {
+pub fn without(whole: Powers, part: Powers) -> Powers {
+  List.filled_by(whole.size, factor => whole[factor] - part[factor])
+}
+
+pub fn is_within(part: Powers, whole: Powers) -> Bool {
   every factor in 0..whole.size { part[factor] <= whole[factor] }
 }
 

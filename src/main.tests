@@ -810,3 +810,11 @@ test "the order of the arguments doesn't matter, unless a later die could be mea
     }
   })
 }
+
+test "single digits find no set for a role-playing set, and --csv says so" with scenarios {
+  stderr = "Found no new set. Try other --shapes, another --count or wider limits.\n"
+  with_tool(() => {
+    expect run_command("d4 d6 d8 d10 d12 d20 --min 0 --max 9 --count 14 --csv")
+      == CommandResult { exit_code: 1, stderr }
+  })
+}

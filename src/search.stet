@@ -11,6 +11,7 @@ import ./ones { Forecast, forecast_for }
 import ./patterns { Pattern, find_patterns }
 import ./placements { for_each_placement }
 import ./request { Request }
+import ./sharing { may_share_out }
 import ./totals { reaches_extremes, same_odds }
 
 // A reason that no set can exist, however the factors are grouped.
@@ -69,6 +70,8 @@ fn propose_sets(edit offers: Offers, request: Request, factoring: Factoring, wan
   // the likeliest to leave factors that suit the other blanks.
   var patterns = find_patterns(factoring, request.blanks.keys(), ceiling - request.min)
   patterns.sort_by(pattern => (-pattern.weight(), strangeness(pattern, factoring)))
+  if not may_share_out(factoring, patterns, request.count) { return }
+
   weights = Set.of(patterns.map(pattern => pattern.weight()))
   smallest = smallest_blanks(request.blanks, request.count, weights)
   groupings = Groupings { request, factoring, patterns, smallest }
