@@ -167,3 +167,9 @@ for request in 'd8 8d10 --max 6 --count 15' '8d20 3d6 --max 10 --count 18' \
   expect_exit 1 timeout 2 "$PROGRAM" $request $box
   expect_text out 'Found no new set'
 done
+
+# Money dice are only 2d6 with more zeros.
+for zeros in 000 0000; do
+  expect_exit 0 timeout 2 "$PROGRAM" "2x$(seq -s , -f "%g$zeros" 6)"
+  expect_text out "1$zeros 3$zeros 4$zeros 5$zeros 6$zeros 8$zeros"
+done
