@@ -173,3 +173,18 @@ for zeros in 000 0000; do
   expect_exit 0 timeout 2 "$PROGRAM" "2x$(seq -s , -f "%g$zeros" 6)"
   expect_text out "1$zeros 3$zeros 4$zeros 5$zeros 6$zeros 8$zeros"
 done
+
+# So is any game with its faces multiplied, whether by a round number, a prime or many small primes.
+# These go up to the largest face that can be entered.
+multiplied() {
+  for dice in $1; do echo "${dice%d*}x$(seq -s , "$2" "$2" $((${dice#*d} * $2)))"; done
+}
+
+for game in '2d6:1000 30030 100000 166657' '24d6:100000 166320' '14d20:49999 50000' \
+  '31d4:250000' '9d100:9240 10000' '1d4 1d6 1d8 1d10 1d12 1d20 1d100:500 9240 9973 10000'; do
+  for number in ${game#*:}; do
+    for options in '' "--min $number" '--distinct --csv'; do
+      expect_exit 0 timeout 2 "$PROGRAM" $(multiplied "${game%:*}" "$number") $options
+    done
+  done
+done
