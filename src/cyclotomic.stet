@@ -27,6 +27,19 @@ pub fn cyclotomic(order: Int) -> Polynomial {
   series
 }
 
+// The orders of the factors of the polynomial of this order, once x^step is put in place of x. They
+// are those whose roots become its roots, when they're raised to that power.
+pub fn scaled_orders(order: Int, step: Int) -> List<Int> {
+  var orders = List<Int>()
+  for divisor in 1..=step {
+    if step % divisor == 0 and (order * divisor).gcd(step) == divisor {
+      orders.push(order * divisor)
+    }
+  }
+
+  orders
+}
+
 fn prime_divisors(number: Int) -> List<Int> {
   var primes = List<Int>(), rest = number, trial = 2
   while trial * trial <= rest {

@@ -1,14 +1,31 @@
 // Factors the polynomial of a set's totals. That's the product of its dice's polynomials, which are
 // factored one at a time, so that what's left unsplit of two dice stays two pieces.
-import ./cyclotomic { candidate_orders, cyclotomic }
+import ./cyclotomic { candidate_orders, cyclotomic, scaled_orders }
 import ./dice { Die, highest, lowest, lowest_total }
-import ./polynomial { Polynomial, degree, divide }
+import ./polynomial { Polynomial, degree, divide, in_powers_of }
+import ./scaling { common_step, in_steps }
 
 pub type Kind = cyclotomic(order: Int) | unsplit
 pub data Factor { kind: Kind, polynomial: Polynomial }
 
 // Its value at x = 1. Giving a die this factor multiplies the faces that it needs by this much.
 pub fn Factor.weight(self) -> Int { @polynomial.sum() }
+
+// Cyclotomic factors are listed by their order, and unsplit ones after them.
+fn Factor.rank(self) -> (Int, Int) {
+  if @kind is :cyclotomic(order) { (0, order) } else { (1, 0) }
+}
+
+// What it factors into, once x^step is put in place of x. An unsplit factor has no root of unity
+// for a root, and gains none, so it stays whole.
+fn Factor.scaled(self, step: Int) -> List<Factor> {
+  match @kind {
+    :cyclotomic(small) => scaled_orders(small, step).map(order => {
+      Factor { kind: :cyclotomic(order), polynomial: cyclotomic(order) }
+    })
+    :unsplit => [Factor { kind: :unsplit, polynomial: in_powers_of(@polynomial, step) }]
+  }
+}
 
 // How many copies there are of each of a Factoring's factors.
 pub type Powers = List<Int>
@@ -20,6 +37,8 @@ pub data Factoring {
   factors: List<Factor>,
   powers: Powers,
   original_shares: List<Powers>,  // How the original dice share those powers out.
+  step: Int,  // Every gap between two faces of a die is a multiple of this.
+  sources: List<Int>,  // For each factor, the factor of the dice in steps that it's from.
 }
 
 // The fewest rolls that can give the totals their chances.
@@ -37,25 +56,37 @@ pub fn Factoring.width(self) -> Int {
 }
 
 pub fn factor_totals(original: [Die]) -> Factoring {
-  factors_by_die = original.map(die => factor_die(die))
+  step = common_step(original)
+  small_dice = in_steps(original, step)
+  factors_by_die = small_dice.map(die => factor_die(die))
   all_copies = factors_by_die.flat_map(copies => copies)
-  var factors = Set.of(all_copies).keys()
-  factors.sort_by(factor => if factor.kind is :cyclotomic(order) { (0, order) } else { (1, 0) })
+  small_factors = Set.of(all_copies).keys().sorted_by(factor => factor.rank())
+
+  // Each piece of a small factor is in a die just as often as that factor is.
+  var pieces = List<(Factor, Int)>()
+  for source, factor in small_factors {
+    for piece in take factor.scaled(step) { pieces.push((piece, source)) }
+  }
+
+  pieces.sort_by(piece => piece.0.rank())
+  sources = pieces.map(piece => piece.1)
 
   var repeats = 1
-  for die in original { repeats *= common_divisor(face_counts(die)) }
+  for die in small_dice { repeats *= common_divisor(face_counts(die)) }
 
   Factoring {
     repeats,
     lowest_total: lowest_total(original),
-    factors,
-    powers: powers_of(factors, all_copies),
-    original_shares: factors_by_die.map(copies => powers_of(factors, copies)),
+    factors: pieces.map(piece => piece.0),
+    powers: powers_of(small_factors, sources, all_copies),
+    original_shares: factors_by_die.map(copies => powers_of(small_factors, sources, copies)),
+    step,
+    sources,
   }
 }
 
-fn powers_of(factors: [Factor], copies: [Factor]) -> Powers {
-  factors.map(factor => Int(copies.count(other => other == factor)))
+fn powers_of(factors: [Factor], sources: [Int], copies: [Factor]) -> Powers {
+  sources.map(source => Int(copies.count(other => other == factors[source])))
 }
 
 // How many faces show each number, from the die's lowest up.

@@ -69,12 +69,18 @@ test "finds every cyclotomic factor of a wide, lopsided die" (
 
 test "finds a factor that a wide die has several times" {
   expect kinds_and_powers("0,4096,4096,4096,8192,8192,8192,12288") == ([:cyclotomic(8192)], [3])
+
+  // Beside a d3 there's no common step, so the die is factored at its full width.
+  expect kinds_and_powers("0,4096,4096,4096,8192,8192,8192,12288 d3")
+    == ([:cyclotomic(3), :cyclotomic(8192)], [1, 3])
 }
 
 test "a die with small factors isn't refused for what's left partway through dividing them out" {
   set_time_limit(120s)
   expect factor_totals(dice_of("0,15015,15015,15015,30030,30030,30030,45045")).powers
     == List.filled(32, 3)
+  expect factor_totals(dice_of("0,15015,15015,15015,30030,30030,30030,45045 3d3")).powers
+    == List.filled(33, 3)
 }
 
 type Copies = Int where 1 <= it <= 14
@@ -88,5 +94,26 @@ test "a die that stands for many coins has just their factors" (copies: Copies, 
   expect Set.of(factoring.factors.map(factor => factor.kind)) == Set.of(expected)
   for at, factor in factoring.factors {
     expect factoring.powers[at] == expected.count(kind => kind == factor.kind)
+  }
+}
+
+type Multiplier = Int where 1 <= it <= 120
+
+test "multiplied dice have the factors that dividing each die finds" (
+  a: SmallDie,
+  b: SmallDie,
+  multiplier: Multiplier,
+) {
+  set_time_limit(120s)
+  small: List<Die> = [a.with_at_most(6), [1, 2, 3, 4, 5, 6], b.with_at_most(4)]
+  set: List<Die> = small.map(die => die.map(label => label * multiplier))
+  by_die = set.map(die => factor_die(die))
+  all = by_die.flat_map(copies => copies)
+  factoring = factor_totals(set)
+  expect factoring.factors == Set.of(all).keys().sorted_by(factor => factor.rank())
+  for at, factor in factoring.factors {
+    expect factoring.powers[at] == all.count(other => other == factor)
+    expect factoring.original_shares.map(share => share[at])
+      == by_die.map(copies => Int(copies.count(other => other == factor)))
   }
 }

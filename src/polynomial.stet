@@ -46,6 +46,13 @@ inline fn add_product(edit sum: Int, a: Int, b: Int) {
   sum = sum.checked_add(product) else fail TooLarge {}
 }
 
+// Puts x^step in place of x.
+pub fn in_powers_of(polynomial: Polynomial, step: Int) -> Polynomial {
+  var spread = List.filled(degree(polynomial) * step + 1, 0)
+  for power, coefficient in polynomial { spread[power * step] = coefficient }
+  spread
+}
+
 pub data Term { power: Int, coefficient: Int }
 
 // The terms that aren't zero.
@@ -58,8 +65,8 @@ pub fn terms(polynomial: Polynomial) -> List<Term> {
   found
 }
 
-// Writes the polynomial times x^shift, as in "1 - x + 2x^2".
-pub fn formula(polynomial: Polynomial, shift: Int = 0) -> Text {
+// Writes the polynomial in x^step, times x^shift, as in "1 - x + 2x^2".
+pub fn formula(polynomial: Polynomial, shift: Int = 0, step: Int = 1) -> Text {
   var text = ""
   for term in terms(polynomial) {
     if not text.is_empty() {
@@ -68,7 +75,7 @@ pub fn formula(polynomial: Polynomial, shift: Int = 0) -> Text {
       text.add("-")
     }
 
-    power = term.power + shift
+    power = term.power * step + shift
     if term.coefficient.abs() != 1 or power == 0 { text.add_int(term.coefficient.abs()) }
     if power != 0 { text.add("x") }
     if power != 0 and power != 1 { text.add("^{power}") }

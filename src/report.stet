@@ -7,6 +7,7 @@ import ./factoring { Factor, Factoring }
 import ./offers { Offers }
 import ./polynomial { formula }
 import ./request { Request }
+import ./scaling { in_steps }
 import ./search { Obstacle, is_impossible }
 import ./tolerance { Tenths }
 import ./totals { count_totals }
@@ -18,7 +19,7 @@ pub fn describe_original(original: [Die]) -> Text {
 }
 
 pub fn describe_factoring(original: [Die], factoring: Factoring) -> Text {
-  totals = count_totals(original)
+  totals = count_totals(in_steps(original, factoring.step))
   var product = formula([factoring.repeats], shift: factoring.lowest_total)
   var legend = "", unsplit = List<Text>()
   for at, name in factor_names(factoring) {
@@ -29,9 +30,8 @@ pub fn describe_factoring(original: [Die], factoring: Factoring) -> Text {
     legend.add(describe_factor(name, factor))
   }
 
-  "Totals = {formula(totals.counts, shift: totals.lowest)}\n       = {product}\n"
-    + legend
-    + disclose(unsplit)
+  sum = formula(totals.counts, shift: factoring.lowest_total, step: factoring.step)
+  "Totals = {sum}\n       = {product}\n" + legend + disclose(unsplit)
 }
 
 // The lines of `describe_factoring` that are about unsplit factors, if there are any.

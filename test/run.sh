@@ -48,6 +48,15 @@ expect_exit 1 "$PROGRAM" 0,999983
 expect_text out '= 1 * C2 * C1999966'
 expect_text out 'none is left unsplit'
 
+# Alone, those two are only coins in large steps. Beside a small coin they're factored at full width.
+expect_exit 1 "$PROGRAM" -1000000,1000000 0,1 --shapes 1d2
+expect_text out '= x^-1000000 * C2 * C256 * C1280 * C6400 * C32000 * C160000 * C800000 * C4000000'
+expect_text out 'none is left unsplit'
+
+expect_exit 1 "$PROGRAM" 0,999983 0,1 --shapes 1d2
+expect_text out '= 1 * C2^2 * C1999966'
+expect_text out 'none is left unsplit'
+
 expect_exit 1 "$PROGRAM" "$(yes 0,524288 | head -n 10000 | tr '\n' ,)1,524289"
 expect_text out '= 1 * C1048576 * U1'
 expect_text out 'U1 = 10000 + x'

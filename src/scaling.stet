@@ -1,0 +1,22 @@
+// Dice such as 1000,2000,3000 are small dice in larger units. Polynomials and tables of totals grow
+// with the gaps between faces, so they're worked out for the small dice.
+import ./dice { Die, lowest }
+
+// The largest number that divides every gap between two faces of a die, or 1 if there are no gaps.
+pub fn common_step(dice: [Die]) -> Int {
+  var step = 0
+  for die in dice {
+    for label in die { step = step.gcd(label - lowest(die)) }
+  }
+
+  max(step, 1)
+}
+
+// Gives each face the number of steps that it's above its die's lowest.
+pub fn in_steps(dice: [Die], step: Int) -> List<Die> { dice.map(die => die_in_steps(die, step)) }
+
+fn die_in_steps(die: Die, step: Int) -> Die {
+  require step >= 1, every label in die { (label - die[0]) % step == 0 }
+
+  die.map(label => (label - lowest(die)) / step)
+}
