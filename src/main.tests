@@ -376,6 +376,10 @@ test "dice whose rolls can be counted aren't refused for what the search multipl
   with_tool(() => {
     expect verdict("14x5,10,15,20,25,30 --limit 1")
       == (0, "Stopped at 1 set. There are more: raise --limit to see them.")
+
+    // A d2 leaves no common step, so all of the factors are regrouped.
+    expect verdict("14x5,10,15,20,25,30 d2 --limit 1")
+      == (0, "Stopped at 1 set. There are more: raise --limit to see them.")
     expect verdict("18x0,15")
       == (1, "Found no new set. Try other --shapes, another --count or wider limits.")
   })
@@ -817,4 +821,10 @@ test "single digits find no set for a role-playing set, and --csv says so" with 
     expect run_command("d4 d6 d8 d10 d12 d20 --min 0 --max 9 --count 14 --csv")
       == CommandResult { exit_code: 1, stderr }
   })
+}
+
+test "money dice have Sicherman's numbers with more zeros" with scenarios {
+  expect_csv("2x10000,20000,30000,40000,50000,60000 --min 10000", [
+    "1,d6,10000,20000,20000,30000,30000,40000", "1,d6,10000,30000,40000,50000,60000,80000",
+  ])
 }

@@ -19,17 +19,21 @@ pub fn Pattern.on_blank(self, faces: Int) -> Die {
 // Every pattern that fits a blank of one of these shapes, with its labels at most `width` apart.
 pub fn find_patterns(factoring: Factoring, shapes: [Int], width: Int) -> List<Pattern>
     fails nothing {
-  strides = factoring.factors.map(factor => stride_of(factor.polynomial))
-  order = List.filled_by(strides.size, at => Int(at)).sorted_by(at => strides[at])
   var steps = List<Step>(), common_stride = 0
-  for at in reverse order {
-    common_stride = common_stride.gcd(strides[at])
+  for at in reverse deciding_order(factoring) {
+    common_stride = common_stride.gcd(stride_of(factoring.factors[at].polynomial))
     steps.insert(0, Step { factor: at, stride: common_stride })
   }
 
   var search = Search { factoring, shapes, width, powers: List.filled(steps.size, 0) }
   search.extend(steps, [1], 1)
   take search.found
+}
+
+// The positions of the factors, in the order that their powers are decided. Lower powers go first.
+pub fn deciding_order(factoring: Factoring) -> List<Int> {
+  strides = factoring.factors.map(factor => stride_of(factor.polynomial))
+  List.filled_by(strides.size, at => Int(at)).sorted_by(at => strides[at])
 }
 
 // The largest n for which this is a polynomial in x^n.

@@ -20,3 +20,5 @@ fn die_in_steps(die: Die, step: Int) -> Die {
 
   die.map(label => (label - lowest(die)) / step)
 }
+
+pub fn scaled(die: Die, step: Int) -> Die { die.map(label => label * step) }

@@ -4,13 +4,14 @@ part proofs/search
 import ./blanks { for_each_choice, is_on_smallest_blanks, smallest_blanks }
 import ./copies { Signature, signature }
 import ./dice { Die, highest_total, lowest_total }
-import ./factoring { Factoring, Powers }
+import ./factoring { Factoring, Powers, factor_totals }
 import ./groupings { for_each_grouping }
 import ./offers { Offers, fits_blanks, within_limits }
 import ./ones { Forecast, forecast_for }
-import ./patterns { Pattern, find_patterns }
+import ./patterns { Pattern, deciding_order, find_patterns }
 import ./placements { for_each_placement }
 import ./request { Request }
+import ./scaling { in_steps, scaled }
 import ./sharing { may_share_out }
 import ./totals { reaches_extremes, same_odds }
 
@@ -66,15 +67,17 @@ fn propose_sets(edit offers: Offers, request: Request, factoring: Factoring, wan
   low = factoring.lowest_total
   ceiling = request.max else (highest_total(request.original) - (request.count - 1) * request.min)
 
-  // Patterns that fill a blank without repeats, and are close to an original die, go first. They're
-  // the likeliest to leave factors that suit the other blanks.
-  var patterns = find_patterns(factoring, request.blanks.keys(), ceiling - request.min)
-  patterns.sort_by(pattern => (-pattern.weight(), strangeness(pattern, factoring)))
-  if not may_share_out(factoring, patterns, request.count) { return }
+  // A gap between two faces of a new die is also a gap between two totals, so it's a whole number
+  // of steps. It's enough to regroup the factors of the dice in steps, which are far fewer.
+  step = factoring.step
+  small = if step == 1 { factoring } else { factor_totals(in_steps(request.original, step)) }
+  width = (ceiling - request.min) / step
+  patterns = best_first(find_patterns(small, request.blanks.keys(), width), factoring)
+  if not may_share_out(small, patterns, request.count) { return }
 
   weights = Set.of(patterns.map(pattern => pattern.weight()))
   smallest = smallest_blanks(request.blanks, request.count, weights)
-  groupings = Groupings { request, factoring, patterns, smallest }
+  groupings = Groupings { request, factoring: small, step, patterns, smallest }
 
   // A forecast skips no set that passes. But if none does, the nearest may be one that it skipped.
   if forecast_for(request, factoring, patterns) is some(forecast) {
@@ -121,7 +124,8 @@ fn propose_sets(edit offers: Offers, request: Request, factoring: Factoring, wan
 // The groupings that a request allows, on every choice of blanks.
 type Groupings {
   request: read Request,
-  factoring: read Factoring,
+  factoring: read Factoring,  // This and the patterns are for the dice in steps.
+  step: Int,
   patterns: [Pattern],
   smallest: read Map<Int, Int>,  // The blanks that a set with the fewest faces may use.
 }
@@ -134,7 +138,8 @@ fn Groupings.for_each<E>(self, forecast: Forecast?, visit: fn([Die]) fails E) {
     // A set with too many rolls has to be reached, as it refuses the request even if it would fail.
     usable = if can_count_rolls(shapes) { forecast } else { none }
     for_each_grouping(@factoring, @patterns, shapes, usable, grouping => {
-      if not @request.distinct or is_on_smallest_blanks(grouping, @smallest) { visit(grouping) }
+      if @request.distinct and not is_on_smallest_blanks(grouping, @smallest) { return }
+      visit(grouping.map(die => scaled(die, @step)))
     })
   })
 }
@@ -162,9 +167,23 @@ fn first_placement(grouping: [Die], low: Int, floor: Int, ceiling: Int) -> List<
   panic("with no obstacle, every grouping of narrow enough patterns can be placed")
 }
 
-// How many factors the pattern differs by from the nearest original die.
-fn strangeness(pattern: Pattern, factoring: Factoring) -> Int {
-  distances = factoring.original_shares.map(share => distance(share, pattern.powers))
+// Patterns that fill a blank without repeats, and are close to an original die, go first. They're
+// the likeliest to leave factors that suit the other blanks. The patterns are for the dice in
+// steps, but the order of the list goes by the factors that the member is shown.
+fn best_first(patterns: [Pattern], factoring: Factoring) -> List<Pattern> {
+  order = deciding_order(factoring)
+  keys = patterns.map(pattern => {
+    powers = factoring.sources.map(source => pattern.powers[source])
+    (-pattern.weight(), strangeness(powers, factoring), order.map(factor => powers[factor]))
+  })
+
+  positions = List.filled_by(patterns.size, at => Int(at))
+  positions.sorted_by(at => (keys[at].0, keys[at].1, keys[at].2[..])).map(at => patterns[at])
+}
+
+// How many factors these differ by from the nearest original die's.
+fn strangeness(powers: Powers, factoring: Factoring) -> Int {
+  distances = factoring.original_shares.map(share => distance(share, powers))
   distances.min() else panic("there's an original die")
 }
 

@@ -1,7 +1,6 @@
 import tasks
-import ./draws { draw }
+import ./draws { draw, draw_narrowed }
 import ./effects { Effect }
-import ./factoring { factor_totals }
 import ./helpers { SmallDie, dice_of, rolls_alike }
 import ./model { every_new_set, is_near, rising_lists, without_copies }
 import ./polynomial { Polynomial, wrapping_multiply }
@@ -173,6 +172,39 @@ test "--distinct picks the model's sets from boxes where blanks are scarce" {
   expected = without_copies(full, request.original)
   expect 0 < expected.size < full.size
   expect offered(Request { ..request, distinct: true }) == expected
+}
+
+type Multiplier = Int where 2 <= it <= 6
+
+test "multiplied dice get the sets that regrouping all of their factors gives, in that order" (
+  seed: Int,
+  multiplier: Multiplier,
+) {
+  set_time_limit(120s)
+  drawn = draw_narrowed(seed).request
+  check_in_steps(Request {
+    ..drawn,
+    original: drawn.original.map(die => scaled(die, multiplier)),
+    min: drawn.min * multiplier,
+    max: drawn.max.map(top => top * multiplier + seed.floor_mod(multiplier)),
+  })
+}
+
+test "so do the usual games, where the order rests on the factors that the member is shown" {
+  set_time_limit(120s)
+  multiplier = each(2, 3, 5, 6)
+  original = dice_of(each("3d8", "2d12", "d4 d6 d10", "d6 d20")).map(die => scaled(die, multiplier))
+  blanks = Map.of(original, die => (Int(die.size), 3))
+  check_in_steps(Request { original, blanks, count: original.size, min: multiplier, max: none })
+}
+
+// Compares the search with one that isn't told of the step.
+fn check_in_steps(request: Request) {
+  factoring = factor_totals(request.original)
+  sources = List.filled_by(factoring.factors.size, at => Int(at))
+  expected = find_offers(request, Factoring { ..factoring, step: 1, sources }, wanted: 200)
+  offers = find_offers(request, factoring, wanted: 200)
+  expect offers.sets.keys() == expected.sets.keys() and offers.nearest == expected.nearest
 }
 
 // These dice all count from 1, so the search skips the groupings that it foresees will fail.
