@@ -1,6 +1,7 @@
 // How often dice roll each total. This counts from the faces alone, and shares no code with the
 // search, so that it can judge what the search finds.
-import ./dice { Die, highest, lowest, roll_count, rolls }
+import ./dice { Die, highest, lowest, lowest_total, roll_count, rolls }
+import ./scaling { are_in_steps, common_step, in_steps }
 
 // How many of the dice's rolls add up to `total`.
 pub spec fn ways(dice: [Die], total: Int) -> Int {
@@ -83,20 +84,61 @@ pub fn has_same_odds(a: [Die], b: [Die]) -> Bool {
 
   // These come first: once the rolls are known to fit in an Int, so does each total's count.
   (first_rolls, second_rolls) = (roll_count(a), roll_count(b))
-  (first, second) = (count_totals(a), count_totals(b))
-  if first.lowest != second.lowest or first.counts.size != second.counts.size { return false }
+  step = common_step(a + b)
+  (small_a, small_b) = (in_steps(a, step), in_steps(b, step))
+  (first, second) = (count_totals(small_a), count_totals(small_b))
+  low = lowest_total(a)
+  if low != lowest_total(b) or first.counts.size != second.counts.size { return false }
   for at, count in first.counts {
     if i128(count) * second_rolls != i128(second.counts[at]) * first_rolls { return false }
   }
 
   prove every total: Int { ways(a, total) * rolls(b) == ways(b, total) * rolls(a) } by {
-    covers_every_total(first, a, total)
+    (steps, rest) = ((total - low).floor_div(step), (total - low).floor_mod(step))
+    ways_in_steps(a, small_a, step, total, steps, rest)
+    ways_in_steps(b, small_b, step, total, steps, rest)
+    covers_every_total(first, small_a, steps)
 
     // Neither set can roll a total outside the range that was compared.
-    covers_every_total(second, b, total)
+    covers_every_total(second, small_b, steps)
   }
 
   true
+}
+
+// A total can be rolled only if it's a whole number of steps above the lowest.
+proof fn ways_in_steps(dice: [Die], small: [Die], step: Int, total: Int, steps: Int, rest: Int) {
+  require are_in_steps(small, dice, step), 0 <= rest < step
+  require total == dice.sum(die => die[0]) + steps * step + rest
+  claim ways(dice, total) == if rest == 0 { ways(small, steps) } else { 0 }
+  claim small.sum(die => die[0]) == 0
+  decreases dice.size
+
+  if dice.size > 0 {
+    last = dice.size - 1
+    prove every at in 0..dice[last].size {
+      ways(dice[..last], total - dice[last][at])
+        == if rest == 0 { ways(small[..last], steps - small[last][at]) } else { 0 }
+    } by {
+      ways_in_steps(
+        dice[..last],
+        small[..last],
+        step,
+        total - dice[last][at],
+        steps - small[last][at],
+        rest,
+      )
+    }
+
+    ways_in_steps(
+      dice[..last],
+      small[..last],
+      step,
+      total - dice[last][0],
+      steps - small[last][0],
+      rest,
+    )
+  }
 }
 
 // A set with the same odds can roll the other's lowest and highest totals.

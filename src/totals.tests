@@ -19,3 +19,10 @@ test "agrees with listing every roll" (a: SmallDie, b: SmallDie, c: SmallDie) {
   for at, count in totals.counts { expect count == sums.count(sum => sum == totals.lowest + at) }
   expect has_same_odds(set[..2], set[1..]) == rolls_alike(set[..2], set[1..])
 }
+
+test "dice in large steps have the same odds only if they also start alike, and step alike" {
+  money = dice_of("2x1000,2000,3000,4000")
+  expect has_same_odds(money, dice_of("999,1999,1999,2999 1001,3001,3001,5001"))
+  expect not has_same_odds(money, dice_of("999,1999,1999,2999 1000,3000,3000,5000"))
+  expect not has_same_odds(money, dice_of("2x1000,1001,1002,1003"))
+}
