@@ -828,3 +828,24 @@ test "money dice have Sicherman's numbers with more zeros" with scenarios {
     "1,d6,10000,20000,20000,30000,30000,40000", "1,d6,10000,30000,40000,50000,60000,80000",
   ])
 }
+
+test "thousands separators in a list of faces are refused" with scenarios {
+  with_tool(() => {
+    outcome = run_command("1,000,2,000 d6 --csv")
+    expect outcome.exit_code == 2 and outcome.stdout == "" and outcome.stderr.contains("separators")
+  })
+}
+
+test "the first face may be 000" with scenarios {
+  expect_csv("2x000,100,200,300", ["1,d4,0,100,100,200", "1,d4,0,200,200,400"])
+}
+
+test "a number that's too large is told its limits as they have to be typed" with scenarios {
+  with_tool(() => {
+    for arguments in ["0,1000001", "d1000001", "2d6 --shapes d1000001", "2d6 --max 1000001"] {
+      outcome = run_command(arguments)
+      expect outcome.exit_code == 2
+      expect outcome.stderr.contains(" -1000000 ") and outcome.stderr.contains(" 1000000")
+    }
+  })
+}
