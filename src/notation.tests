@@ -36,3 +36,33 @@ test "refuses other points" {
   expect parse_points(each("100.1", "101", "-1", "-0.5", "99999999999999999999")) is none
   expect parse_points(each("", ".", ".5", "2.", "2.55", "2.50", "2.x", "1e1", "+2", "2%")) is none
 }
+
+type Short = Int where 0 <= it <= 120
+type Digits = Int where 1 <= it <= 4
+
+test "a list is refused just if a face after the first has three digits and begins with 0" (
+  first: (Short, Digits),
+  second: (Short, Digits),
+  rest: List<(Short, Digits)>,
+) {
+  faces = [first, second] + rest.first_items(3)
+  text = each("", "2x") + faces.map(face => face.0.zero_pad(face.1)).join(each(",", ", "))
+  if faces[1..].any(face => face.0 < 100 and face.1 == 3) {
+    expect advice_for(text).contains("separators")
+  } else {
+    expect parse_dice(text).1 == faces.map(face => Int(face.0)).sorted()
+  }
+}
+
+test "round amounts that are written with separators are never read as other faces" (
+  thousands: Short,
+  other: Label,
+) {
+  amount = ((thousands + 1) * each(1000, -1000, 5000)).with_commas()
+  expect advice_for(each("{amount},{other}", "{other},{amount}")).contains("separators")
+}
+
+fn advice_for(text: Str) -> Text {
+  _ = parse_dice(text) catch mistake { return mistake.advice }
+  "it was read as a die"
+}
