@@ -40,6 +40,7 @@ None.
 - A die with the same number on every face is a valid die.
 - A die has at least two faces.
 - Any word that would be read as a die is refused straight after the value of `--shapes`, if a die came before, even a word such as `d6,d8` that isn't a valid die. After `--`, it's read as a die.
+- A face is refused as a thousands separator even with a space after the comma, as in `"1, 000"`. One with a sign, such as `-012`, doesn't begin with 0, and is read as usual.
 - A shape that's named twice has its quantities added.
 - Each original die is factored by itself, so each leaves at most one unsplit factor. Any factor that isn't cyclotomic is disclosed as unsplit, even if it couldn't be split.
 - A die is refused if one of its factors, or what's left while they're divided out, has a coefficient too large for 64 bits. That takes a very wide die with a factor that's repeated many times.

@@ -32,6 +32,8 @@ Found 1 new set, with exactly the original chance of every total.
 ## Asking for dice
 Write the original dice as `d6`, `2d6`, `0..9`, a list of faces such as `1,2,2,3`, or several alike as `4x-1,0,1`.
 
+Write numbers without thousands separators. `1,000` is refused, as is any face after a comma that has three digits and begins with 0. But `1,500` can't be told from a list, so it's two faces, 1 and 500.
+
 | Option | Meaning | Default |
 |-|-|-|
 | `--shapes d4,d6,1d12` | Your blanks: here any number of d4s and d6s, and one d12 | the original shapes |

@@ -14,7 +14,8 @@ pub table Mistake | advice: Str {
   not_a_shape     | "write a shape as d12, or as 2d12 if there are only two"
   too_few_faces   | "a die needs at least 2 faces"
   bad_quantity    | "the number of dice has to be at least 1"
-  out_of_range    | "numbers have to be between -1,000,000 and 1,000,000"
+  out_of_range    | "numbers have to be between -1000000 and 1000000"
+  separators      | "write numbers without thousands separators, such as 1000 for one thousand"
 }
 
 // Reads one or more dice that are alike, such as `d6`, `2d6`, `0..9`, `1,2,2,3` or `4x-1,0,1`.
@@ -54,7 +55,18 @@ fn parse_faces(text: Str) -> Die {
   }
 
   var labels = List<Int>()
-  for label in text.split(',') { labels.push(parse_number(label.trim())) }
+  for word in text.split(',') {
+    face = word.trim()
+    label = parse_number(face)
+
+    // The 000 of 1,000 isn't meant as a face. The 500 of 1,500 can't be told from one.
+    if not labels.is_empty() and face.size == 3 and face.starts_with("0") {
+      fail Mistake.separators
+    }
+
+    labels.push(label)
+  }
+
   die_of(labels)
 }
 

@@ -5,6 +5,9 @@ test "reads each way of writing dice" {
   expect parse_dice("3, 1,2,2") == (1, [1, 2, 2, 3])
   expect parse_dice("4x-1,0,1") == (4, [-1, 0, 1])
   expect parse_dice("2x-1..1") == (2, [-1, 0, 1])
+  expect parse_dice("10,00,20") == (1, [0, 10, 20])
+  expect parse_dice("1,500") == (1, [1, 500])
+  expect parse_dice("1,-012,0012") == (1, [-12, 1, 12])
 }
 
 test "refuses what isn't a die, and says why" {
