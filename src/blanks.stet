@@ -39,13 +39,14 @@ pub fn is_on_smallest_blanks(set: [Die], blanks: Map<Int, Int>) -> Bool {
   spare = blanks.keys().filter(faces => set.count(die => die.size == faces) < blanks[faces])
   weights = set.map(die => fewest_faces(die))
   for given_up in Set.of(set.map(die => die.size)) {
-    var vacated = Set.of([given_up]), waiting: List<Size> = [given_up]
-    while waiting.pop() is some(shape) {
+    var vacated: List<Size> = [given_up]
+    for turn in 0..set.size {
+      shape = vacated.get(turn) else break
       for at, die in set {
         if die.size != shape { continue }
         if spare.any(faces => faces < given_up and faces % weights[at] == 0) { return false }
         for other in set {
-          if other.size % weights[at] == 0 and vacated.add(other.size) { waiting.push(other.size) }
+          if other.size % weights[at] == 0 { vacated.push_unique(other.size) }
         }
       }
     }

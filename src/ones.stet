@@ -37,6 +37,8 @@ pub fn misses_of(pattern: Pattern) -> Int { pattern.labels.count(label => label 
 // The earlier blanks' patterns have this product of misses, and the last blanks, of these shapes,
 // have to carry `weight`. Returns false only if no patterns for them can keep the chance.
 pub fn Forecast.may_pass(edit self, shapes: [Int], weight: Int, misses: Int) -> Bool {
+  decreases shapes.size
+
   faces = shapes.first() else {
     chance = Chance { ways: @rolls - misses, rolls: @rolls }
     return weight == 1 and tenths_apart(@original, chance) <= @within
@@ -44,9 +46,13 @@ pub fn Forecast.may_pass(edit self, shapes: [Int], weight: Int, misses: Int) -> 
 
   state = (Int(shapes.size), weight, misses)
   if @known.get(state) is some(answer) { return answer }
-  answer = @kinds
-    .filter(kind => faces % kind.0 == 0 and weight % kind.0 == 0)
-    .any(kind => @may_pass(shapes[1..], weight / kind.0, misses * kind.1))
+  var answer = false
+  for (own_weight, own_misses) in @kinds.keys() {
+    if faces % own_weight != 0 or weight % own_weight != 0 { continue }
+    answer = @may_pass(shapes[1..], weight / own_weight, misses * own_misses)
+    if answer { break }
+  }
+
   @known[state] = answer
   answer
 }
