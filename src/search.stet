@@ -66,21 +66,11 @@ pub fn find_offers(request: Request, factoring: Factoring, wanted: Int) -> Offer
 fn propose_sets(edit offers: Offers, request: Request, factoring: Factoring, wanted: Int) {
   low = factoring.lowest_total
   ceiling = request.max else (highest_total(request.original) - (request.count - 1) * request.min)
-
-  // A gap between two faces of a new die is also a gap between two totals, so it's a whole number
-  // of steps. It's enough to regroup the factors of the dice in steps, which are far fewer.
-  step = factoring.step
-  small = if step == 1 { factoring } else { factor_totals(in_steps(request.original, step)) }
-  width = (ceiling - request.min) / step
-  patterns = best_first(find_patterns(small, request.blanks.keys(), width), factoring)
-  if not may_share_out(small, patterns, request.count) { return }
-
-  weights = Set.of(patterns.map(pattern => pattern.weight()))
-  smallest = smallest_blanks(request.blanks, request.count, weights)
-  groupings = Groupings { request, factoring: small, step, patterns, smallest }
+  groupings = prepare_groupings(request, factoring, width: ceiling - request.min)
+  if not may_share_out(groupings.small, groupings.patterns, request.count) { return }
 
   // A forecast skips no set that passes. But if none does, the nearest may be one that it skipped.
-  if forecast_for(request, factoring, patterns) is some(forecast) {
+  if forecast_for(request, factoring, groupings.patterns) is some(forecast) {
     groupings.for_each(forecast, grouping => {
       _ = collect(edit offers, first_placement(grouping, low, request.min, ceiling), wanted)
     })
@@ -111,7 +101,8 @@ fn propose_sets(edit offers: Offers, request: Request, factoring: Factoring, wan
   // near enough on the smallest.
   var near = Set<Signature>()
   groupings.for_each(forecast: none, grouping => {
-    if not is_on_smallest_blanks(grouping, smallest) and not near.has(signature(grouping)) {
+    if not is_on_smallest_blanks(grouping, groupings.smallest)
+        and not near.has(signature(grouping)) {
       return
     }
 
@@ -124,20 +115,31 @@ fn propose_sets(edit offers: Offers, request: Request, factoring: Factoring, wan
 // The groupings that a request allows, on every choice of blanks.
 type Groupings {
   request: read Request,
-  factoring: read Factoring,  // This and the patterns are for the dice in steps.
   step: Int,
-  patterns: [Pattern],
-  smallest: read Map<Int, Int>,  // The blanks that a set with the fewest faces may use.
+  small: Factoring,         // The factors of the dice in steps,
+  patterns: List<Pattern>,  // and their patterns.
+  smallest: Map<Int, Int>,  // The blanks that a set with the fewest faces may use.
+}
+
+// A gap between two faces of a new die is also a gap between two totals, so it's a whole number of
+// steps. It's enough to regroup the factors of the dice in steps, which are far fewer.
+fn prepare_groupings(request: Request, factoring: Factoring, width: Int) -> Groupings {
+  step = factoring.step
+  small = if step == 1 { factoring } else { factor_totals(in_steps(request.original, step)) }
+  patterns = best_first(find_patterns(small, request.blanks.keys(), width / step), factoring)
+  weights = Set.of(patterns.map(pattern => pattern.weight()))
+  smallest = smallest_blanks(request.blanks, request.count, weights)
+  Groupings { request, step, small, patterns, smallest }
 }
 
 // Of the choices of blanks that suit some patterns, the one with the fewest faces is met first.
 // That's because it's no larger than any other, blank for blank, when both are in order of size.
 fn Groupings.for_each<E>(self, forecast: Forecast?, visit: fn([Die]) fails E) {
   blanks = if @request.distinct { @smallest } else { @request.blanks }
-  for_each_choice(blanks, @request.count, @factoring.weight(), shapes => {
+  for_each_choice(blanks, @request.count, @small.weight(), shapes => {
     // A set with too many rolls has to be reached, as it refuses the request even if it would fail.
     usable = if can_count_rolls(shapes) { forecast } else { none }
-    for_each_grouping(@factoring, @patterns, shapes, usable, grouping => {
+    for_each_grouping(@small, @patterns, shapes, usable, grouping => {
       if @request.distinct and not is_on_smallest_blanks(grouping, @smallest) { return }
       visit(grouping.map(die => scaled(die, @step)))
     })

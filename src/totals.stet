@@ -116,28 +116,16 @@ proof fn ways_in_steps(dice: [Die], small: [Die], step: Int, total: Int, steps: 
 
   if dice.size > 0 {
     last = dice.size - 1
-    prove every at in 0..dice[last].size {
-      ways(dice[..last], total - dice[last][at])
-        == if rest == 0 { ways(small[..last], steps - small[last][at]) } else { 0 }
+    (others, small_others) = (dice[..last], small[..last])
+    (die, small_die) = (dice[last], small[last])
+    prove every at in 0..die.size {
+      ways(others, total - die[at])
+        == if rest == 0 { ways(small_others, steps - small_die[at]) } else { 0 }
     } by {
-      ways_in_steps(
-        dice[..last],
-        small[..last],
-        step,
-        total - dice[last][at],
-        steps - small[last][at],
-        rest,
-      )
+      ways_in_steps(others, small_others, step, total - die[at], steps - small_die[at], rest)
     }
 
-    ways_in_steps(
-      dice[..last],
-      small[..last],
-      step,
-      total - dice[last][0],
-      steps - small[last][0],
-      rest,
-    )
+    ways_in_steps(others, small_others, step, total - die[0], steps - small_die[0], rest)
   }
 }
 
