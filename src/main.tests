@@ -849,3 +849,29 @@ test "a number that's too large is told its limits as they have to be typed" wit
     }
   })
 }
+
+test "--keep ones shows the first set that passes for a role-playing set" with scenarios {
+  set_time_limit(120s)
+  expected = """
+    New sets of 7 dice from d4, d6, d8, d10, d12, d20, d100, numbered from 1 up, keeping ones:
+
+    Set 1
+      d4    1 2 3 4
+      d6    1 2 3 4 5 6
+      d8    1 2 3 4 5 6 7 8
+      d10   1 2 3 4 5 6 7 8 9 10
+      d12   1 2 3 4 5 6 7 8 9 10 11 12
+      d20   1 2 3 4 6 7 8 9 11 12 13 14 16 17 18 19 21 22 23 24
+      d100  1 2 3 4 5 5 6 7 8 9 9 10 11 12 13 13 14 15 16 17 17 18 19 20 21 26 27 28 29 30 30 31 32 33 34 34 35 36 37 38 38 39 40 41 42 42 43 44 45 46 51 52 53 54 55 55 56 57 58 59 59 60 61 62 63 63 64 65 66 67 67 68 69 70 71 76 77 78 79 80 80 81 82 83 84 84 85 86 87 88 88 89 90 91 92 92 93 94 95 96
+        doubles         1207/1536 (78.6%), down from 1271/1600 (79.4%)
+        all alike       1/11520000 (under 0.1%), as before
+        at least one 1  589489/1024000 (57.6%), as before
+
+    Stopped at 1 set. There are more: raise --limit to see them.
+    """
+
+  with_tool(() => {
+    outcome = run_command("d4 d6 d8 d10 d12 d20 d100 --keep ones --limit 1")
+    expect outcome.exit_code == 0 and outcome.stdout.ends_with("unsplit.\n\n{expected}\n")
+  })
+}
