@@ -7,13 +7,14 @@ import ./patterns { Pattern }
 
 // Visits each way to give every blank a pattern, so that no factor is left over. `shapes` has each
 // blank's faces, in order. The dice that are visited count from 0. With a forecast, it skips
-// groupings that are sure to fail `--keep ones`.
+// groupings that are sure to fail `--keep ones`. `visit` is also told if the grouping is an earlier
+// one with two patterns swapped.
 pub fn for_each_grouping<E>(
   factoring: Factoring,
   patterns: [Pattern],
   shapes: [Int],
   take forecast: Forecast?,
-  visit: fn([Die]) fails E,
+  visit: fn([Die], Bool) fails E,
 ) {
   require shapes.size >= 1 and shapes.is_sorted()
 
@@ -44,7 +45,7 @@ fn Search.share<E>(
   weight: Int,
   width: Int,
   misses: Int,
-  visit: fn([Die]) fails E,
+  visit: fn([Die], Bool) fails E,
 ) -> Bool {
   claim if succeeds { @chosen.size == old @chosen.size }
   decreases @shapes.size - @chosen.size
@@ -61,7 +62,8 @@ fn Search.share<E>(
   if blank == @shapes.size - 1 {
     last = @positions.get(left) else return false
     if last < first or faces % weight != 0 { return false }
-    visit(@dice_from(@chosen + [last]))
+    chosen = @chosen + [last]
+    visit(@dice_from(chosen), @is_swapped(chosen))
     return true
   }
 
@@ -86,6 +88,17 @@ fn Search.share<E>(
 
 fn Search.dice_from(self, chosen: [Int]) -> List<Die> {
   List.filled_by(chosen.size, blank => @patterns[chosen[blank]].on_blank(@shapes[blank]))
+}
+
+// Whether two patterns are out of order, though each would fit the other's blank.
+fn Search.is_swapped(self, chosen: [Int]) -> Bool {
+  any later in 0..chosen.size {
+    any earlier in 0..later {
+      chosen[later] < chosen[earlier]
+        and @shapes[earlier] % @patterns[chosen[later]].weight() == 0
+        and @shapes[later] % @patterns[chosen[earlier]].weight() == 0
+    }
+  }
 }
 
 pub fn without(whole: Powers, part: Powers) -> Powers {

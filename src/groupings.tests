@@ -1,12 +1,19 @@
 import ./factoring { factor_totals }
 import ./helpers { dice_of }
+import ./model { are_copies }
 import ./patterns { find_patterns }
 
 fn groupings(original: Str, shapes: [Int]) -> List<List<Die>> {
   factoring = factor_totals(dice_of(original))
   var found = List<List<Die>>()
   patterns = find_patterns(factoring, shapes, width: 100)
-  for_each_grouping(factoring, patterns, shapes, forecast: none, set => found.push(set.sorted()))
+  for_each_grouping(
+    factoring,
+    patterns,
+    shapes,
+    forecast: none,
+    (set, _) => found.push(set.sorted()),
+  )
   found.sorted()
 }
 
@@ -23,4 +30,20 @@ test "finds the known number of pairs for each Platonic solid, the usual pair am
 test "one blank takes every factor, if it has the faces" {
   expect groupings("2d2", [4]) == [dice_of("0,1,1,2")]
   expect groupings("2d2", [6]) == []
+}
+
+test "a grouping is called swapped just if it's an earlier one with two dice on each other's blanks" {
+  original = each("2d6", "2d4 d6", "d12")
+  shapes = [4, 6, 12]
+  factoring = factor_totals(dice_of(original))
+  patterns = find_patterns(factoring, shapes, width: 100)
+  var earlier = List<List<Die>>(), swapped = 0
+  for_each_grouping(factoring, patterns, shapes, forecast: none, (set, is_swapped) => {
+    expect is_swapped
+      == earlier.any(other => are_copies(set, other) and set.any(die => other.has(die)))
+    if is_swapped { swapped += 1 }
+    earlier.push(set)
+  })
+
+  expect swapped > 0
 }

@@ -71,7 +71,7 @@ fn propose_sets(edit offers: Offers, request: Request, factoring: Factoring, wan
 
   // A forecast skips no set that passes. But if none does, the nearest may be one that it skipped.
   if forecast_for(request, factoring, groupings.patterns) is some(forecast) {
-    groupings.for_each(forecast, grouping => {
+    groupings.for_each(forecast, (grouping, _) => {
       _ = collect(edit offers, first_placement(grouping, low, request.min, ceiling), wanted)
     })
 
@@ -80,7 +80,7 @@ fn propose_sets(edit offers: Offers, request: Request, factoring: Factoring, wan
 
   // --keep can turn down more groupings than memory holds, so with it they're found twice.
   var remembered = List<List<Die>>()
-  groupings.for_each(forecast: none, grouping => {
+  groupings.for_each(forecast: none, (grouping, _) => {
     if request.keep.is_empty() { remembered.push(grouping) }
     _ = collect(edit offers, first_placement(grouping, low, request.min, ceiling), wanted)
   })
@@ -97,15 +97,12 @@ fn propose_sets(edit offers: Offers, request: Request, factoring: Factoring, wan
     return
   }
 
-  // Copies have the same chances. So a grouping is only worth placing on larger blanks if it was
-  // near enough on the smallest.
+  // Copies have the same chances. So a copy of an earlier grouping is only worth placing if that
+  // one was near enough.
   var near = Set<Signature>()
-  groupings.for_each(forecast: none, grouping => {
-    if not is_on_smallest_blanks(grouping, groupings.smallest)
-        and not near.has(signature(grouping)) {
-      return
-    }
-
+  groupings.for_each(forecast: none, (grouping, is_swapped) => {
+    is_copy = is_swapped or not is_on_smallest_blanks(grouping, groupings.smallest)
+    if is_copy and not near.has(signature(grouping)) { return }
     for_each_placement(grouping, low, request.min, ceiling, set => {
       if collect(edit offers, set, wanted) { near.add(signature(grouping)) }
     })
@@ -134,14 +131,14 @@ fn prepare_groupings(request: Request, factoring: Factoring, width: Int) -> Grou
 
 // Of the choices of blanks that suit some patterns, the one with the fewest faces is met first.
 // That's because it's no larger than any other, blank for blank, when both are in order of size.
-fn Groupings.for_each<E>(self, forecast: Forecast?, visit: fn([Die]) fails E) {
+fn Groupings.for_each<E>(self, forecast: Forecast?, visit: fn([Die], Bool) fails E) {
   blanks = if @request.distinct { @smallest } else { @request.blanks }
   for_each_choice(blanks, @request.count, @small.weight(), shapes => {
     // A set with too many rolls has to be reached, as it refuses the request even if it would fail.
     usable = if can_count_rolls(shapes) { forecast } else { none }
-    for_each_grouping(@small, @patterns, shapes, usable, grouping => {
+    for_each_grouping(@small, @patterns, shapes, usable, (grouping, is_swapped) => {
       if @request.distinct and not is_on_smallest_blanks(grouping, @smallest) { return }
-      visit(grouping.map(die => scaled(die, @step)))
+      visit(grouping.map(die => scaled(die, @step)), is_swapped)
     })
   })
 }
