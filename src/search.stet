@@ -123,7 +123,8 @@ type Groupings {
 fn prepare_groupings(request: Request, factoring: Factoring, width: Int) -> Groupings {
   step = factoring.step
   small = if step == 1 { factoring } else { factor_totals(in_steps(request.original, step)) }
-  patterns = best_first(find_patterns(small, request.blanks.keys(), width / step), factoring)
+  var patterns = find_patterns(small, request.blanks.keys(), width / step)
+  sort_best_first(edit patterns, factoring)
   weights = Set.of(patterns.map(pattern => pattern.weight()))
   smallest = smallest_blanks(request.blanks, request.count, weights)
   Groupings { request, step, small, patterns, smallest }
@@ -169,25 +170,20 @@ fn first_placement(grouping: [Die], low: Int, floor: Int, ceiling: Int) -> List<
 // Patterns that fill a blank without repeats, and are close to an original die, go first. They're
 // the likeliest to leave factors that suit the other blanks. The patterns are for the dice in
 // steps, but the order of the list goes by the factors that the member is shown.
-fn best_first(patterns: [Pattern], factoring: Factoring) -> List<Pattern> {
-  order = deciding_order(factoring)
-  keys = patterns.map(pattern => {
-    powers = factoring.sources.map(source => pattern.powers[source])
-    (-pattern.weight(), strangeness(powers, factoring), order.map(factor => powers[factor]))
-  })
-
-  positions = List.filled_by(patterns.size, at => Int(at))
-  positions.sorted_by(at => (keys[at].0, keys[at].1, keys[at].2[..])).map(at => patterns[at])
+fn sort_best_first(edit patterns: [Pattern], factoring: Factoring) {
+  sources = deciding_order(factoring).map(factor => factoring.sources[factor])
+  patterns.sort_by(pattern => sources.map(source => pattern.powers[source]))  // This breaks ties.
+  patterns.sort_by(pattern => (-pattern.weight(), strangeness(pattern, factoring)))
 }
 
-// How many factors these differ by from the nearest original die's.
-fn strangeness(powers: Powers, factoring: Factoring) -> Int {
-  distances = factoring.original_shares.map(share => distance(share, powers))
+// How many factors the pattern differs by from the nearest original die.
+fn strangeness(pattern: Pattern, factoring: Factoring) -> Int {
+  distances = factoring.original_shares.map(share => distance(share, pattern, factoring.sources))
   distances.min() else panic("there's an original die")
 }
 
-fn distance(a: Powers, b: Powers) -> Int {
+fn distance(share: Powers, pattern: Pattern, sources: [Int]) -> Int {
   var total = 0
-  for at, power in a { total += (power - b[at]).abs() }
+  for at, power in share { total += (power - pattern.powers[sources[at]]).abs() }
   total
 }
