@@ -82,9 +82,14 @@ It exits with 0 if it found a new set that passes, 1 if it found none, 2 if it r
 
 Numbers that you enter go up to a million either side of 0. Counts are exact in 64 bits, which is enough for 24d6 or 9d100. A request is refused if the original dice have more rolls than that, or a new set does, as with `24d6 --shapes d6,d12`.
 
-Usual game dice take under a second, but the search grows quickly with the number of factors: 3d120 takes seconds, and 10d60, d720 or even the two faces `0,3465` are too slow to wait for. So is factoring a die with tens of thousands of faces, or searching for dozens of dice from many shapes when there's no set.
+## Time and memory
+Usual game dice take under a second, and so do the same dice with every face multiplied by one number, such as `2x10000,20000,30000,40000,50000,60000`. But the search grows quickly with the number of factors. 3d120 takes seconds, `0,3465 d2` and 10d60 take up to half a minute, and d720 can take longer. So can factoring a die with tens of thousands of faces. A dozen or more dice from many shapes, with a `--max` that only just allows a set or only just doesn't, can take minutes.
 
-If fewer sets pass `--keep` than `--limit` allows, every really different set has to be tried. That's quick for a few usual dice, but it takes seconds for `2d6 --min -1000000 --keep doubles`. `9d100 --keep doubles,alike,ones` is too slow to wait for, and takes about a gigabyte more memory each minute, or more with `--distinct`.
+**Very large dice can take gigabytes of memory,** as d720 and d50000 do, and the program doesn't warn you.
+
+`--keep` has to try the sets in order until enough of them pass, so it's slow if those are rare or come late. `4d100 --keep doubles` and `2d6 --min -1000000 --keep doubles` take several seconds. `8d8 --keep doubles --min 0` and `3x1000,2000,3000,4000,5000,6000 --keep doubles` take half a minute or more, and `9d100 --keep doubles,alike,ones` is too slow to wait for. If every die has to count from 1, `--keep ones` skips most of the sets that would fail, so `d4 d6 d8 d10 d12 d20 d100 --keep ones` answers at once. That doesn't help if no set passes, or with a percentile pair that counts from 0.
+
+The sets that `--keep` turns down take no memory, however long you wait. Each of those searches needs a few megabytes. Memory goes to the sets that you're shown, the possible dice, and the ways of sharing out the factors that were found to lead nowhere.
 
 ## Making stickers
 With `--csv`, each line has a set's number, a die's shape, and its faces from lowest to highest. The sets and their dice are those of the usual report, in the same order, and dice that are alike get a line each.
@@ -133,9 +138,11 @@ No proof says that the program finishes, or that it accepts a request. These are
 - A narrowed list is exactly the sets of the full list that pass, in the same order. It's compared with a model that lists every roll and pairs the dice off.
 - A run with `--csv` has the same sets, exit code and refusals as one without. Its lines and its warnings are compared with the usual report, read back.
 - No set is missed from the full list, the one without `--keep` or `--distinct`, unless it needs a part of an unsplit factor, or the list was cut short. The search is compared with a model that uses no polynomials, on usual games such as 2d20, 4d6 and d100, and on drawn requests. The model is compared with trying every number on every face.
+- The sets that `--keep` turns down take no memory. Searches with over a thousand sets are run under a limit of 512 KB.
+- Dice that are multiplied by one number get the same factors and sets, in the same order, as they would without that shortcut.
 - The printed factors multiply back to the printed totals, no cyclotomic factor is overlooked, and every other factor is disclosed. Floating point picks the factors to try, so that's also tested on lopsided dice, and on the widest that you can enter.
 
 Drawn requests have up to four original dice with 300 rolls, and up to five new dice with 1,300 rolls. They vary every option, and the tests read the report back as you would. Larger requests have only a few examples.
 
 ## The code
-In src/, a request goes through `notation`, `factoring` and `search`, which uses `patterns`, `blanks`, `groupings` and `placements` in that order. `offers` judges what it finds, with `totals`, `tolerance` and `copies`, and then `effects` and `report` describe it. The longer proofs are in src/proofs/. For the tests, `draws` makes requests, `model` says which sets they allow, and `printout` reads a report back.
+In src/, a request goes through `notation`, `factoring` and `search`, which uses `patterns`, `blanks`, `groupings` and `placements` in that order. Three modules only save time: `scaling` shrinks dice whose faces are far apart, `sharing` sees early that there's no grouping, and `ones` skips groupings that would fail `--keep ones`. `offers` judges what it finds, with `totals`, `tolerance` and `copies`, and then `effects` and `report` describe it. The longer proofs are in src/proofs/. For the tests, `draws` makes requests, `model` says which sets they allow, and `printout` reads a report back.
