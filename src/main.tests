@@ -1,5 +1,4 @@
 // These tests run the real main on a simulated machine.
-import random
 import server/scenarios { CommandResult, run_command }
 import ./cyclotomic { cyclotomic }
 import ./draws { Draw, draw, draw_narrowed }
@@ -11,25 +10,36 @@ import ./model {
 import ./polynomial { Polynomial, divide }
 import ./printout { Printout, Terms, read_factoring, read_printout }
 
-fn with_tool(scene: fn()) { scenarios.run(main, autostart: false, scene) }
+pub fn with_tool(scene: fn()) { scenarios.run(main, autostart: false, scene) }
 
-fn refusal(message: Str) -> CommandResult {
-  CommandResult { exit_code: 2, stderr: "redice: {message}\n" }
+// The exit code and the report's last line.
+pub fn verdict(arguments: Str) -> (Int, Text) {
+  outcome = run_command(arguments)
+  (outcome.exit_code, outcome.stdout.lines().last() else "")
 }
 
-test "shows the original dice, with those that are alike on one line" with scenarios {
+// Runs the command, and checks that its exit code says whether it printed a set.
+pub fn printout_of(arguments: Str) -> Printout {
+  outcome = run_command(arguments)
+  printout = read_printout(outcome.stdout)
+  expect (outcome.exit_code, outcome.stderr) == (if printout.sets.is_empty() { 1 } else { 0 }, "")
+  printout
+}
+
+// Checks the report from its "New sets" line on. What comes before depends only on the original
+// dice, which are the first argument.
+pub fn expect_list(arguments: Str, exit_code: u8, expected: Str) {
   with_tool(() => {
-    expect run_command("d4 -1,1,0 d4").stdout
-      .starts_with("Original: totals 1 to 9, in 48 rolls\n  d3    -1 0 1\n  2d4   1 2 3 4\n")
+    (opening, _) = run_command(arguments.cut(' ').0).stdout.cut_text("New sets")
+    expect run_command(arguments) == CommandResult { exit_code, stdout: "{opening}{expected}\n" }
   })
 }
 
-test "refuses dice that it can't read or count" with scenarios {
+// Checks a run with --csv that finds sets.
+pub fn expect_csv(arguments: Str, lines: [Text], stderr: Str = "") {
+  stdout = lines.map(line => "{line}\n").join("")
   with_tool(() => {
-    expect run_command("d6 d1") == refusal("can't read \"d1\": a die needs at least 2 faces")
-    expect run_command("25d6")
-      == refusal("these dice need counts too large for 64 bits. Try fewer or smaller dice")
-    expect run_command("").exit_code == 2
+    expect run_command("{arguments} --csv") == CommandResult { stdout, stderr }
   })
 }
 
@@ -41,30 +51,6 @@ test "shows the factors, and discloses each that's left unsplit" with scenarios 
     unsplit = run_command("1,1,2 1,2,4 1,1,2,2").stdout
     expect unsplit.contains("= 2x^3 * C2 * U1 * U2\n")
     expect unsplit.contains("  U1 = 2 + x\n  U2 = 1 + x + x^3\nLeft unsplit: U1, U2.")
-  })
-}
-
-// The exit code and the report's last line.
-fn verdict(arguments: Str) -> (Int, Text) {
-  outcome = run_command(arguments)
-  (outcome.exit_code, outcome.stdout.lines().last() else "")
-}
-
-test "the options choose the blanks, the number of dice and the limits" with scenarios {
-  with_tool(() => {
-    for (arguments, sets) in [
-      ("2d6", "1 new set"),
-      ("2d6 --max 8", "1 new set"),
-      ("2d6 --min 0", "4 new sets"),
-      ("2x0..5", "1 new set"),
-      ("2d6 --shapes d4,d9", "3 new sets"),
-      ("2d6 --shapes 1d6 --shapes 1d6", "1 new set"),
-      ("2d6 --shapes d36 --count 1", "1 new set"),
-      ("2d8 --limit 3", "3 new sets"),
-    ] {
-      expect verdict(arguments)
-        == (0, "Found {sets}, with exactly the original chance of every total.")
-    }
   })
 }
 
@@ -87,15 +73,6 @@ test "says why there's no set" with scenarios {
     ] {
       (code, last_line) = verdict(arguments)
       expect code == 1 and last_line.contains(reason)
-    }
-  })
-}
-
-test "refuses options that make no sense" with scenarios {
-  with_tool(() => {
-    expect run_command("2d6 --max 0") == refusal("--max is below --min, which is 1")
-    for options in ["--shapes 6", "--shapes d6,", "--count 0", "--limit 0", "--min 1000001"] {
-      expect run_command("2d6 {options}").exit_code == 2
     }
   })
 }
@@ -134,44 +111,12 @@ test "three dice also show how often all are alike" with scenarios {
   })
 }
 
-// Runs the command, and checks that its exit code says whether it printed a set.
-fn printout_of(arguments: Str) -> Printout {
-  outcome = run_command(arguments)
-  printout = read_printout(outcome.stdout)
-  expect (outcome.exit_code, outcome.stderr) == (if printout.sets.is_empty() { 1 } else { 0 }, "")
-  printout
-}
-
 test "the dice as printed roll the original totals" with scenarios {
   with_tool(() => {
     (original, count) = each(("4d4", 10), ("d4 d6", 10), ("3x-1,0,1", 8), ("1,1,2 d8", 10))
     sets = printout_of("{original} --shapes d3,d4,1d6,d8 --min -2 --limit 10").sets
     expect sets.size == count
     for set in sets { expect rolls_alike(set.dice, dice_of(original)) }
-  })
-}
-
-test "a drawn request is shown as it was meant" (seed: Int) with scenarios {
-  drawn = draw(seed)
-  request = drawn.request
-  totals = every_roll(request.original).map(roll => roll.sum()).sorted()
-  dice = request.count.with_noun("die", "dice")
-  shapes = request.blanks.keys().sorted().map(faces => {
-    if request.blanks[faces] >= request.count {
-      "d{faces}"
-    } else {
-      "{request.blanks[faces]}d{faces}"
-    }
-  })
-
-  upper = request.max.map(top => "to {top}") else "up"
-  with_tool(() => {
-    printout = printout_of(drawn.arguments)
-    expect printout.original == request.original
-    expect printout.heading
-      == "Original: totals {totals[0]} to {totals[totals.size - 1]}, in {totals.size} rolls"
-    expect printout.request
-      == "New sets of {dice} from {shapes.join(", ")}, numbered from {request.min} {upper}:"
   })
 }
 
@@ -385,15 +330,6 @@ test "dice whose rolls can be counted aren't refused for what the search multipl
   })
 }
 
-// Checks the report from its "New sets" line on. What comes before depends only on the original
-// dice, which are the first argument.
-fn expect_list(arguments: Str, exit_code: u8, expected: Str) {
-  with_tool(() => {
-    (opening, _) = run_command(arguments.cut(' ').0).stdout.cut_text("New sets")
-    expect run_command(arguments) == CommandResult { exit_code, stdout: "{opening}{expected}\n" }
-  })
-}
-
 test "--keep leaves the sets that keep a chance, and the limit counts only those" with scenarios {
   expected = """
     New sets of 2 dice from d6, numbered from 0 up, keeping doubles:
@@ -541,46 +477,6 @@ test "copies of the original pass --keep, but aren't the nearest with --distinct
   })
 }
 
-test "a set with too many rolls refuses a narrowed request too, unless it's never reached"
-    with scenarios {
-  with_tool(() => {
-    for options in ["--keep ones", "--distinct"] {
-      expect run_command("24d6 --shapes d6,d12 {options}").exit_code == 2
-    }
-
-    expect run_command("39d3 --shapes d3,d6 --min 0").exit_code == 2
-    expect run_command("39d3 --shapes d3,d6 --min 0 --distinct --limit 2").exit_code == 0
-  })
-}
-
-test "--keep may be repeated, and a name given twice counts once" with scenarios {
-  with_tool(() => {
-    printed = run_command("2d6 --min 0 --within 100 --keep ones,doubles --keep ones")
-    expect printed.stdout.contains(" up, keeping doubles and ones within 100.0 points:\n")
-    expect printed == run_command("2d6 --min 0 --within 100.0 --keep doubles,ones")
-    expect run_command("2d6 --keep ones --within 0") == run_command("2d6 --keep ones")
-  })
-}
-
-test "refuses a bad --keep or --within before any report, and names the option" with scenarios {
-  with_tool(() => {
-    for (names, bad) in [("twos", "twos"), ("", ""), ("ones,", ""), ("ones,a_one", "a_one")] {
-      expect run_command("2d6 --keep={names}")
-        == refusal("can't --keep \"{bad}\": name doubles, alike or ones")
-    }
-
-    for points in ["-1", "100.1", "2.55", "two"] {
-      expect run_command("2d6 --keep ones --within {points}")
-        == refusal("--within has to be from 0 to 100, with at most one decimal")
-    }
-
-    for points in ["2", "0"] {
-      expect run_command("2d6 --within {points}")
-        == refusal("--within needs --keep, to say which chances it's for")
-    }
-  })
-}
-
 // Narrows the printed full list by the model, and compares. Returns the report's last line.
 fn check_narrowed(seed: Int) -> Text {
   narrowed = draw_narrowed(seed)
@@ -648,13 +544,6 @@ test "drawn options meet every ending" with scenarios {
   })
 }
 
-fn expect_csv(arguments: Str, lines: [Text], stderr: Str = "") {
-  stdout = lines.map(line => "{line}\n").join("")
-  with_tool(() => {
-    expect run_command("{arguments} --csv") == CommandResult { stdout, stderr }
-  })
-}
-
 test "--csv prints a line for each die, and nothing else" with scenarios {
   expect_csv("2d6", ["1,d6,1,2,2,3,3,4", "1,d6,1,3,4,5,6,8"])
 }
@@ -708,25 +597,6 @@ test "with no set, --csv leaves the file empty and says why on standard error" w
   })
 }
 
-test "--csv changes no refusal, even one that comes during the search" with scenarios {
-  with_tool(() => {
-    expect run_command("2d6 --within 2 --csv")
-      == refusal("--within needs --keep, to say which chances it's for")
-    for arguments in [
-      "",
-      "d1",
-      "25d6",
-      "2d6 --limit 0",
-      "2d6 --max 0",
-      "24d6 --shapes d6,d12",
-      "23d6 1,1,2 --shapes d12",
-    ] {
-      expect run_command("{arguments} --csv")
-        == CommandResult { exit_code: 2, stderr: run_command(arguments).stderr }
-    }
-  })
-}
-
 // Retypes the usual report as a member would, and compares. Returns what --csv warned of.
 fn check_csv(seed: Int) -> Text {
   drawn = if seed % 2 == 0 { draw(seed) } else { draw_narrowed(seed) }
@@ -767,54 +637,6 @@ test "drawn requests for --csv meet every warning, and none" with scenarios {
   })
 }
 
-test "a space in place of a comma in --shapes is refused" with scenarios {
-  with_tool(() => {
-    outcome = run_command("2d6 --shapes d12 d6 --csv")
-    expect outcome.exit_code == 2 and outcome.stdout == ""
-    expect outcome.stderr.contains("\"d6\"") and outcome.stderr.contains("commas")
-    expect run_command("2d6 --shapes d12 -- d6") == run_command("3d6 --shapes d12")
-  })
-}
-
-test "a die may follow --shapes if it's the first, or if another option comes between"
-    with scenarios {
-  expect_csv("d6 --shapes d6 --min 1 d6", ["1,d6,1,2,2,3,3,4", "1,d6,1,3,4,5,6,8"])
-  expect_csv("--shapes d4,d9 2d6", [
-    "1,d4,1,2,4,5", "1,d9,1,2,3,3,4,5,5,6,7",
-    "2,d4,1,2,2,3", "2,d9,1,3,3,5,5,5,7,7,9",
-    "3,d4,1,4,4,7", "3,d9,1,2,2,3,3,3,4,4,5",
-  ])
-}
-
-test "the order of the arguments doesn't matter, unless a later die could be meant as a shape" (
-  seed: Int,
-) with scenarios {
-  set_time_limit(120s)
-  var rng = random.new(seed)
-  dice: List<Text> = rng.sample(["d2", "2d2", "0..2", "-1,0,1"], Size(rng.between(1, 3)))
-  shapes: List<Text> = rng.sample(["--shapes d2,d6", "--shapes=d3"], Size(rng.between(1, 2)))
-  others: List<Text> = ["--csv", "--distinct", "--min -1", "--limit=3", "--count 9 --count 3"]
-  options = shapes + others.filter(_ => rng.chance(0.4))
-  var parts = dice + options
-  rng.shuffle(edit parts)
-
-  first_die = parts.find_where(part => dice.has(part)) else panic("there's a die")
-  var strays = List<Text>()
-  for at in first_die + 1..parts.size {
-    if dice.has(parts[at]) and shapes.has(parts[at - 1]) { strays.push(parts[at]) }
-  }
-
-  with_tool(() => {
-    outcome = run_command(parts.join(" "))
-    if strays.first() is some(stray) {
-      expect outcome.exit_code == 2 and outcome.stdout == ""
-      expect outcome.stderr.contains("\"{stray}\"") and outcome.stderr.contains("commas")
-    } else {
-      expect outcome.exit_code != 2 and outcome == run_command((dice + options).join(" "))
-    }
-  })
-}
-
 test "single digits find no set for a role-playing set, and --csv says so" with scenarios {
   stderr = "Found no new set. Try other --shapes, another --count or wider limits.\n"
   with_tool(() => {
@@ -827,27 +649,6 @@ test "money dice have Sicherman's numbers with more zeros" with scenarios {
   expect_csv("2x10000,20000,30000,40000,50000,60000 --min 10000", [
     "1,d6,10000,20000,20000,30000,30000,40000", "1,d6,10000,30000,40000,50000,60000,80000",
   ])
-}
-
-test "thousands separators in a list of faces are refused" with scenarios {
-  with_tool(() => {
-    outcome = run_command("1,000,2,000 d6 --csv")
-    expect outcome.exit_code == 2 and outcome.stdout == "" and outcome.stderr.contains("separators")
-  })
-}
-
-test "the first face may be 000" with scenarios {
-  expect_csv("2x000,100,200,300", ["1,d4,0,100,100,200", "1,d4,0,200,200,400"])
-}
-
-test "a number that's too large is told its limits as they have to be typed" with scenarios {
-  with_tool(() => {
-    for arguments in ["0,1000001", "d1000001", "2d6 --shapes d1000001", "2d6 --max 1000001"] {
-      outcome = run_command(arguments)
-      expect outcome.exit_code == 2
-      expect outcome.stderr.contains(" -1000000 ") and outcome.stderr.contains(" 1000000")
-    }
-  })
 }
 
 test "--keep ones shows the first set that passes for a role-playing set" with scenarios {
