@@ -1,6 +1,6 @@
 // Requests that a member might make, drawn from a seed. Generated values lean so far toward small
-// numbers that few would have any set, so the mix is chosen here, and a test in main.tests checks
-// it.
+// numbers that few would have any set, so the mix is chosen here, and the tests that use it check
+// that it has every kind of request.
 import random { Rng }
 import ./effects { Effect }
 import ./helpers { dice_of }

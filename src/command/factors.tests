@@ -1,0 +1,77 @@
+// The factors that the report prints, and its disclosure of those left unsplit.
+import server/scenarios { run_command }
+import ../cyclotomic { cyclotomic }
+import ../draws { draw }
+import ../helpers { SmallDie, every_roll }
+import ../main { printout_of, with_tool }
+import ../polynomial { Polynomial, divide }
+import ../printout { Terms, read_factoring }
+
+test "shows the factors, and discloses each that's left unsplit" with scenarios {
+  with_tool(() => {
+    split = run_command("2d6").stdout
+    expect split.contains("= x^2 * C2^2 * C3^2 * C6^2\n") and not split.contains("Left unsplit")
+
+    unsplit = run_command("1,1,2 1,2,4 1,1,2,2").stdout
+    expect unsplit.contains("= 2x^3 * C2 * U1 * U2\n")
+    expect unsplit.contains("  U1 = 2 + x\n  U2 = 1 + x + x^3\nLeft unsplit: U1, U2.")
+  })
+}
+
+fn times(a: Terms, b: Terms) -> Terms {
+  var product = Terms()
+  for power, coefficient in a {
+    for shift, scale in b {
+      product.get_or_insert(power + shift, 0) += coefficient * scale
+    }
+  }
+
+  product.retain((_, coefficient) => coefficient != 0)
+  product
+}
+
+fn as_polynomial(terms: Terms) -> Polynomial {
+  var coefficients = List.filled((terms.keys().max() else 0) + 1, 0)
+  for power, coefficient in terms { coefficients[power] = coefficient }
+  coefficients
+}
+
+test "the printed factors multiply back to the totals, and every unsplit one is named" (
+  seed: Int,
+  extra: List<SmallDie>,
+) with scenarios {
+  set_time_limit(120s)
+  original = draw(seed).request.original + extra.first_items(2).map(die => die.with_at_most(6))
+  var totals = Terms()
+  for roll in every_roll(original) { totals.increment(roll.sum()) }
+  words = original.map(die => die.map(label => "{label}").join(","))
+  with_tool(() => {
+    // With too few blanks, there's no search to wait for.
+    printed = read_factoring(printout_of("{words.join(" ")} --shapes 1d2 --count 2").factoring)
+    expect printed.totals == totals
+    expect printed.scale.size == 1
+    expect Set.of(printed.factors.map(factor => factor.name)).size == printed.factors.size
+
+    var product = copy printed.scale, unsplit = List<Text>()
+    for factor in printed.factors {
+      expect factor.power >= 1
+      for _ in 0..factor.power { product = times(product, factor.terms) }
+      polynomial = as_polynomial(factor.terms)
+      expect polynomial.size > 1
+      if factor.name.strip_prefix("C")?.to_int() is some(order) {
+        expect polynomial == cyclotomic(order)
+      } else {
+        // No die here is wider than 30, and no order above 120 has a degree that low.
+        for order in 2..=120 { expect divide(polynomial, cyclotomic(order)) is none }
+        unsplit.push(factor.name)
+      }
+    }
+
+    expect product == totals
+    if unsplit.is_empty() {
+      expect printed.disclosure == "Every factor is cyclotomic, and none is left unsplit."
+    } else {
+      expect printed.disclosure.starts_with("Left unsplit: {unsplit.join(", ")}. ")
+    }
+  })
+}
