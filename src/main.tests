@@ -1,7 +1,7 @@
 // Runs the real main on a simulated machine. The tests that do so are in command/, with a file for
 // each subject.
 import server/scenarios { CommandResult, run_command }
-import ./printout { Printout, Terms, read_factoring, read_printout }
+import ./printout { Printout, read_printout }
 
 pub fn with_tool(scene: fn()) { scenarios.run(main, autostart: false, scene) }
 

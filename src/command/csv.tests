@@ -39,6 +39,11 @@ test "--csv discloses an unsplit factor on standard error" with scenarios {
     + "Left unsplit: U1. A factor that isn't cyclotomic is kept whole,\n"
     + "so any set that needs a part of one is missed.\n"
   expect_csv("1,1,2 d4 --shapes 1d2,1d6 --max 3", ["1,d2,1,3", "1,d6,1,1,2,2,2,3"], stderr)
+  expect_csv(
+    "1,1,2 d4 --shapes 1d2,1d6 --limit 1",
+    ["1,d2,1,3", "1,d6,1,1,2,2,2,3"],
+    stderr + "Stopped at 1 set. There are more: raise --limit to see them.\n",
+  )
 }
 
 test "with no set, --csv leaves the file empty and says why on standard error" with scenarios {

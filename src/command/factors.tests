@@ -1,5 +1,5 @@
 // The factors that the report prints, and its disclosure of those left unsplit.
-import server/scenarios { run_command }
+import server/scenarios { CommandResult, run_command }
 import ../cyclotomic { cyclotomic }
 import ../draws { draw }
 import ../helpers { SmallDie, every_roll }
@@ -15,6 +15,45 @@ test "shows the factors, and discloses each that's left unsplit" with scenarios 
     unsplit = run_command("1,1,2 1,2,4 1,1,2,2").stdout
     expect unsplit.contains("= 2x^3 * C2 * U1 * U2\n")
     expect unsplit.contains("  U1 = 2 + x\n  U2 = 1 + x + x^3\nLeft unsplit: U1, U2.")
+  })
+}
+
+test "dice in steps of 10 are shown with the factors of their own numbers" with scenarios {
+  expected = """
+    Original: totals 20 to 60, in 12 rolls
+      d3    10 10 20
+      d4    10 20 30 40
+
+    Totals = 2x^20 + 3x^30 + 3x^40 + 3x^50 + x^60
+           = x^20 * C4 * C8 * C20 * C40 * U1
+      C4 = 1 + x^2
+      C8 = 1 + x^4
+      C20 = 1 - x^2 + x^4 - x^6 + x^8
+      C40 = 1 - x^4 + x^8 - x^12 + x^16
+      U1 = 2 + x^10
+    Left unsplit: U1. A factor that isn't cyclotomic is kept whole,
+    so any set that needs a part of one is missed.
+
+    New sets of 2 dice from 1d2, 1d6, numbered from 10 up:
+
+    Set 1
+      d2    10 30
+      d6    10 10 20 20 20 30
+        doubles         1/4 (25.0%), as before
+        at least one 1  never, as before
+
+    Set 2
+      d2    10 20
+      d6    10 10 20 30 30 40
+        doubles         1/4 (25.0%), as before
+        at least one 1  never, as before
+
+    Found 2 new sets, with exactly the original chance of every total.
+    """
+
+  with_tool(() => {
+    expect run_command("10,10,20 10,20,30,40 --shapes 1d2,1d6 --min 10")
+      == CommandResult { stdout: "{expected}\n" }
   })
 }
 

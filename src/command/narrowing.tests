@@ -22,6 +22,45 @@ test "--keep leaves the sets that keep a chance, and the limit counts only those
   expect_list("2d6 --min 0 --keep doubles --limit 1", exit_code: 0, expected)
 }
 
+test "--keep also shows the raised and lowered sets of a copy on other blanks" with scenarios {
+  expected = """
+    New sets of 2 dice from 1d6, d12, numbered from 0 up, keeping doubles:
+
+    Set 1
+      d6    1 2 3 4 5 6
+      d12   1 1 2 2 3 3 4 4 5 5 6 6
+        doubles         1/6 (16.7%), as before
+        at least one 1  11/36 (30.6%), as before
+
+    Set 2
+      2d12  1 1 2 2 3 3 4 4 5 5 6 6
+        doubles         1/6 (16.7%), as before
+        at least one 1  11/36 (30.6%), as before
+
+    Set 3
+      d6    2 3 3 4 4 5
+      d12   0 0 2 2 3 3 4 4 5 5 7 7
+        doubles         1/6 (16.7%), as before
+        at least one 1  never, down from 11/36 (30.6%)
+
+    Set 4
+      d6    0 2 3 4 5 7
+      d12   2 2 3 3 3 3 4 4 4 4 5 5
+        doubles         1/6 (16.7%), as before
+        at least one 1  never, down from 11/36 (30.6%)
+
+    Set 5
+      d12   0 0 2 2 3 3 4 4 5 5 7 7
+      d12   2 2 3 3 3 3 4 4 4 4 5 5
+        doubles         1/6 (16.7%), as before
+        at least one 1  never, down from 11/36 (30.6%)
+
+    Found 5 new sets, with exactly the original chance of every total.
+    """
+
+  expect_list("2d6 --shapes 1d6,d12 --min 0 --keep doubles", exit_code: 0, expected)
+}
+
 test "kept effects are named in their usual order, and always shown" with scenarios {
   expected = """
     New sets of 2 dice from d4, d9, numbered from 1 up, keeping alike and ones within 2.8 points:
@@ -102,6 +141,17 @@ test "if no set is near enough, the report says what the nearest needs" with sce
     """
 
   expect_list("2d4 --keep doubles --within 6.2", exit_code: 1, expected)
+}
+
+test "--keep ones knows the nearest set, though it foresaw that every set would fail"
+    with scenarios {
+  expected = """
+    New sets of 2 dice from d4, d9, numbered from 1 up, keeping ones:
+
+    Found no set that keeps that. The nearest needs --within 2.8.
+    """
+
+  expect_list("2d6 --shapes d4,d9 --keep ones", exit_code: 1, expected)
 }
 
 test "--distinct shows each set once, on the fewest faces and then the earliest" with scenarios {

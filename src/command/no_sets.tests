@@ -2,7 +2,7 @@
 import server/scenarios { CommandResult, run_command }
 import ../draws { Draw, draw }
 import ../helpers { every_roll }
-import ../main { printout_of, verdict, with_tool }
+import ../main { expect_list, printout_of, verdict, with_tool }
 import ../model { every_choice_of_blanks, every_set, rolls_needed }
 import ../request { Request }
 
@@ -19,6 +19,16 @@ test "says why there's no set" with scenarios {
       expect code == 1 and last_line.contains(reason)
     }
   })
+}
+
+test "says what the numbers of faces have to multiply to" with scenarios {
+  expected = """
+    New sets of 2 dice from d8, d20, numbered from 1 up:
+
+    No set exists: the numbers of faces have to multiply to a multiple of 36. Try other --shapes.
+    """
+
+  expect_list("2d6 --shapes d8,d20", exit_code: 1, expected)
 }
 
 test "single digits find no set for a role-playing set, and --csv says so" with scenarios {

@@ -50,6 +50,15 @@ test "a space in place of a comma in --shapes is refused" with scenarios {
   })
 }
 
+test "a die after --shapes is refused even if the first die follows a flag" with scenarios {
+  with_tool(() => {
+    expect run_command("--csv d6 --shapes d6 d6") == refusal(
+      "\"d6\" comes straight after --shapes, but shapes are joined by commas, as in d4,d6. "
+        + "If it's an original die, put it before --shapes"
+    )
+  })
+}
+
 test "refuses a bad --keep or --within before any report, and names the option" with scenarios {
   with_tool(() => {
     for (names, bad) in [("twos", "twos"), ("", ""), ("ones,", ""), ("ones,a_one", "a_one")] {
@@ -85,6 +94,8 @@ test "--csv changes no refusal, even one that comes during the search" with scen
   with_tool(() => {
     expect run_command("2d6 --within 2 --csv")
       == refusal("--within needs --keep, to say which chances it's for")
+    expect run_command("24d6 --shapes d6,d12 --keep ones --csv")
+      == refusal("these dice need counts too large for 64 bits. Try fewer or smaller dice")
     for arguments in [
       "",
       "d1",

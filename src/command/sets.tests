@@ -1,5 +1,5 @@
 // The sets that the report lists, and where --limit cuts them off.
-import server/scenarios { run_command }
+import server/scenarios { CommandResult, run_command }
 import ../draws { draw }
 import ../helpers { dice_of, rolls_alike }
 import ../main { expect_csv, printout_of, verdict, with_tool }
@@ -27,6 +27,68 @@ test "every printed set is right and new, and none is missing unless a factor is
     expect sets.size == allowed.size
       or printout.factoring.any(line => line.starts_with("Left unsplit"))
     for set in sets.first_items(5) { expect rolls_alike(set, drawn.request.original) }
+  })
+}
+
+test "each grouping is listed once, before the sets that only raise and lower its dice"
+    with scenarios {
+  expected = """
+    Original: totals 1 to 20, in 20 rolls
+      d20   1 2 3 4 5 6 7 8 9 10 11 12 13 14 15 16 17 18 19 20
+
+    Totals = x + x^2 + x^3 + x^4 + x^5 + x^6 + x^7 + x^8 + x^9 + x^10 + x^11 + x^12 + x^13 + x^14 + x^15 + x^16 + x^17 + x^18 + x^19 + x^20
+           = x * C2 * C4 * C5 * C10 * C20
+      C2 = 1 + x
+      C4 = 1 + x^2
+      C5 = 1 + x + x^2 + x^3 + x^4
+      C10 = 1 - x + x^2 - x^3 + x^4
+      C20 = 1 - x^2 + x^4 - x^6 + x^8
+    Every factor is cyclotomic, and none is left unsplit.
+
+    New sets of 2 dice from d4, d10, numbered from 0 to 12:
+
+    Set 1
+      d4    1 2 11 12
+      d10   0 0 2 2 4 4 6 6 8 8
+        doubles         1/20 (5.0%), up from never
+        at least one 1  1/4 (25.0%), up from 1/20 (5.0%)
+
+    Set 2
+      d4    0 0 10 10
+      d10   1 2 3 4 5 6 7 8 9 10
+        doubles         1/20 (5.0%), up from never
+        at least one 1  1/10 (10.0%), up from 1/20 (5.0%)
+
+    Set 3
+      d10   0 0 0 0 0 10 10 10 10 10
+      d10   1 2 3 4 5 6 7 8 9 10
+        doubles         1/20 (5.0%), up from never
+        at least one 1  1/10 (10.0%), up from 1/20 (5.0%)
+
+    Set 4
+      d4    0 1 10 11
+      d10   1 1 3 3 5 5 7 7 9 9
+        doubles         1/20 (5.0%), up from never
+        at least one 1  2/5 (40.0%), up from 1/20 (5.0%)
+
+    Set 5
+      d4    1 1 11 11
+      d10   0 1 2 3 4 5 6 7 8 9
+        doubles         1/20 (5.0%), up from never
+        at least one 1  11/20 (55.0%), up from 1/20 (5.0%)
+
+    Set 6
+      d10   0 1 2 3 4 5 6 7 8 9
+      d10   1 1 1 1 1 11 11 11 11 11
+        doubles         1/20 (5.0%), up from never
+        at least one 1  11/20 (55.0%), up from 1/20 (5.0%)
+
+    Found 6 new sets, with exactly the original chance of every total.
+    """
+
+  with_tool(() => {
+    expect run_command("d20 --shapes d4,d10 --count 2 --min 0 --max 12")
+      == CommandResult { stdout: "{expected}\n" }
   })
 }
 
