@@ -13,6 +13,8 @@ fn offered(request: Request, wanted: Int = 100_000) -> List<List<Die>> {
   find_offers(request, factor_totals(request.original), wanted).sets.keys()
 }
 
+// ---- Which sets are found
+
 // Tries every number on every face. This only suits tiny dice, but it checks the model too.
 fn by_brute_force(request: Request) -> List<List<Die>> {
   top = request.max else panic("the model needs a highest number")
@@ -111,6 +113,8 @@ test "many drawn requests have sets, of each kind that the search treats differe
   expect requests.count(request => request.original.any(die => unsplit_part(die) != [1])) >= 20
 }
 
+// ---- Unsplit factors
+
 // What's left of the die when its cyclotomic factors are divided out.
 fn unsplit_part(die: Die) -> Polynomial {
   factors = factor_totals([die]).factors
@@ -145,12 +149,50 @@ test "unsplit factors with a part in common don't make a set appear twice" {
   expect offered(request) == [dice_of("1,1,2,2,2,2,2,3,3 2,2,3,3,3,3,3,4,4")]
 }
 
+// ---- The order of the sets, and dice in steps
+
 test "a short list is the start of the long one, and new groupings lead it" {
   request = request_for("2d6", [(6, 2)], count: 2, min: -3, max: none)
   all = offered(request)
   expect all[0] == dice_of("1,2,2,3,3,4 1,3,4,5,6,8")
   for wanted in 1..=all.size { expect offered(request, wanted) == all[..wanted] }
 }
+
+type Multiplier = Int where 2 <= it <= 6
+
+// Compares the search with one that isn't told of the step.
+fn check_in_steps(request: Request) {
+  factoring = factor_totals(request.original)
+  sources = List.filled_by(factoring.factors.size, at => Int(at))
+  expected = find_offers(request, Factoring { ..factoring, step: 1, sources }, wanted: 200)
+  offers = find_offers(request, factoring, wanted: 200)
+  expect offers.sets.keys() == expected.sets.keys() and offers.nearest == expected.nearest
+}
+
+test "multiplied dice get the sets that regrouping all of their factors gives, in that order" (
+  seed: Int,
+  multiplier: Multiplier,
+) {
+  set_time_limit(120s)
+  drawn = draw_narrowed(seed).request
+  check_in_steps(Request {
+    ..drawn,
+    original: drawn.original.map(die => scaled(die, multiplier)),
+    min: drawn.min * multiplier,
+    max: drawn.max.map(top => top * multiplier + seed.floor_mod(multiplier)),
+  })
+}
+
+// These have enough sets for the order to rest on the factors that the member is shown.
+test "multiplied game dice get their sets in the same order as without the step" {
+  set_time_limit(120s)
+  multiplier = each(2, 3, 5, 6)
+  original = dice_of(each("3d8", "2d12", "d4 d6 d10", "d6 d20")).map(die => scaled(die, multiplier))
+  blanks = Map.of(original, die => (Int(die.size), 3))
+  check_in_steps(Request { original, blanks, count: original.size, min: multiplier, max: none })
+}
+
+// ---- Narrowing by --distinct and --keep
 
 test "--distinct picks the model's sets from boxes where blanks are scarce" {
   set_time_limit(120s)
@@ -172,39 +214,6 @@ test "--distinct picks the model's sets from boxes where blanks are scarce" {
   expected = without_copies(full, request.original)
   expect 0 < expected.size < full.size
   expect offered(Request { ..request, distinct: true }) == expected
-}
-
-type Multiplier = Int where 2 <= it <= 6
-
-test "multiplied dice get the sets that regrouping all of their factors gives, in that order" (
-  seed: Int,
-  multiplier: Multiplier,
-) {
-  set_time_limit(120s)
-  drawn = draw_narrowed(seed).request
-  check_in_steps(Request {
-    ..drawn,
-    original: drawn.original.map(die => scaled(die, multiplier)),
-    min: drawn.min * multiplier,
-    max: drawn.max.map(top => top * multiplier + seed.floor_mod(multiplier)),
-  })
-}
-
-test "so do the usual games, where the order rests on the factors that the member is shown" {
-  set_time_limit(120s)
-  multiplier = each(2, 3, 5, 6)
-  original = dice_of(each("3d8", "2d12", "d4 d6 d10", "d6 d20")).map(die => scaled(die, multiplier))
-  blanks = Map.of(original, die => (Int(die.size), 3))
-  check_in_steps(Request { original, blanks, count: original.size, min: multiplier, max: none })
-}
-
-// Compares the search with one that isn't told of the step.
-fn check_in_steps(request: Request) {
-  factoring = factor_totals(request.original)
-  sources = List.filled_by(factoring.factors.size, at => Int(at))
-  expected = find_offers(request, Factoring { ..factoring, step: 1, sources }, wanted: 200)
-  offers = find_offers(request, factoring, wanted: 200)
-  expect offers.sets.keys() == expected.sets.keys() and offers.nearest == expected.nearest
 }
 
 // These dice all count from 1, so the search skips the groupings that it foresees will fail.
@@ -232,30 +241,34 @@ test "--keep ones skips no set that passes, and knows the nearest if none does" 
   }
 }
 
-// Fails with a StopReport if the search needs more than this many bytes at once.
-fn offered_in(bytes: Int, request: Request) -> List<List<Die>> {
-  tasks.isolated(limits: tasks.Limits { memory: bytes }, () => offered(request, wanted: 21))
+// Searches over a thousand sets, and fails with a StopReport if that needs more than this much
+// memory at once. Returns the sets that keep the effects.
+fn kept_within(kilobytes: Int, request: Request, keep: [Effect]) -> List<List<Die>> {
+  expect offered(request, wanted: 1000).size == 1000
+  narrowed = Request { ..request, keep, distinct: each(false, true) }
+  tasks.isolated(limits: tasks.Limits { memory: kilobytes << 10 }, () => {
+    offered(narrowed, wanted: 21)
+  })
 }
 
-test "the thousands of sets that --keep turns down take no memory" {
+test "the sets that --keep turns down take no memory" {
   set_time_limit(120s)
-  request = request_for("3d100", [(100, 3)], count: 3, min: 1, max: none)
-  expect offered_in(bytes: 1 << 20, Request { ..request, keep: [:doubles] }).is_empty()
-}
 
-// The sets of each request differ in another way: by their groupings, their blanks or their
-// placements.
-test "a search with --keep needs room only for the sets that pass" {
-  set_time_limit(120s)
-  request = each(
-    request_for("3d36", [(36, 3)], count: 3, min: 1, max: none),
-    request_for("5d20", [(20, 5)], count: 5, min: 0, max: 25),
-    request_for("4d20", [(20, 4), (40, 4)], count: 4, min: 1, max: none),
-    request_for("3d12", [(8, 3), (12, 3), (18, 3), (24, 3)], count: 3, min: 0, max: none),
-    request_for("2d6", [(6, 2)], count: 2, min: -5000, max: none),
+  // The sets differ by their groupings, by their blanks or by their placements. Ranking the many
+  // patterns of 3d100 takes over half of its megabyte.
+  (request, kilobytes, keep, most_passing) = each<(Request, Int, List<Effect>, Int)>(
+    (request_for("3d100", [(100, 3)], count: 3, min: 1, max: none), 1024, [:doubles], 0),
+    (request_for("3d36", [(36, 3)], count: 3, min: 1, max: none), 512, Effect.all, 20),
+    (request_for("5d20", [(20, 5)], count: 5, min: 0, max: 25), 512, Effect.all, 20),
+    (request_for("4d20", [(20, 4), (40, 4)], count: 4, min: 1, max: none), 512, Effect.all, 20),
+    (
+      request_for("3d12", [(8, 3), (12, 3), (18, 3), (24, 3)], count: 3, min: 0, max: none),
+      512,
+      Effect.all,
+      20,
+    ),
+    (request_for("2d6", [(6, 2)], count: 2, min: -5000, max: none), 512, Effect.all, 20),
   )
 
-  narrowed = Request { ..request, keep: Effect.all, distinct: each(false, true) }
-  expect offered(request, wanted: 1000).size == 1000
-  expect offered_in(bytes: 512 << 10, narrowed).size <= 20
+  expect kept_within(kilobytes, request, keep).size <= most_passing
 }
