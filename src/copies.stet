@@ -3,6 +3,7 @@ part proofs/copies
 
 import ./dice { Die }
 import ./effects { faces_showing }
+import ./sorting { in_order, one_sorted_order }
 
 // The two dice show every number with the same chance.
 spec fn show_alike(a: Die, b: Die) -> Bool {
@@ -27,12 +28,6 @@ pub fn signature(set: [Die]) -> Signature {
   claim is_signature_of(result, set)
 
   in_order(set.map(die => profile(die)))
-}
-
-fn in_order(profiles: [Profile]) -> Signature {
-  claim result.is_sorted() and is_permutation(result, profiles)
-
-  profiles.sorted()
 }
 
 // Remembers sets, so as to know their copies.

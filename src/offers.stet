@@ -1,9 +1,12 @@
 // The sets that a member is offered. The search only proposes them. The report prints from an
 // Offers, which can't hold a set that breaks a rule.
+part proofs/offers
+
 import ./copies { Seen, are_copies }
 import ./dice { Die, highest, lowest }
 import ./effects { Chance, Effect }
 import ./request { Request }
+import ./sorting { in_order, one_sorted_order }
 import ./tolerance { Tenths, is_chance_of, keeps, tolerance_needed }
 import ./totals { has_same_odds, same_odds }
 
@@ -37,22 +40,6 @@ pub type Offers {
   claim if @request.distinct {
     @seen.has(@request.original) and every set in @sets { @seen.has(set) }
   }
-
-// Two offers never differ only in the order of their dice.
-pub proof fn appears_once(offers: Offers, a: List<Die>, b: List<Die>) {
-  require offers.sets.has(a), offers.sets.has(b), is_permutation(a, b)
-  claim a == b
-
-  // In a lemma of its own, this is proved without the Offers' other claims in the way.
-  one_sorted_order(a, b)
-}
-
-proof fn one_sorted_order(a: List<Die>, b: List<Die>) {
-  require a.is_sorted(), b.is_sorted(), is_permutation(a, b)
-  claim a == b
-
-  permutation_sorted(a, b, (first, second) => first < second)
-}
 
 pub spec fn fits_blanks(set: [Die], request: Request) -> Bool {
   set.size == request.count and every die in set {
@@ -131,12 +118,6 @@ pub fn Offers.propose(edit self, dice: [Die]) -> Bool {
 fn check(set: [Die], request: Request) {
   if not has_same_odds(set, request.original) { panic("the search keeps every total's chance") }
   if not can_be_made(set, request) { panic("the search keeps to the blanks and the limits") }
-}
-
-fn in_order(dice: [Die]) -> List<Die> {
-  claim result.is_sorted() and is_permutation(result, dice)
-
-  dice.sorted()
 }
 
 fn can_be_made(set: [Die], request: Request) -> Bool {

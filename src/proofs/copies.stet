@@ -33,13 +33,6 @@ proof fn copies_share_a_signature(a: [Die], of_a: Signature, b: [Die], of_b: Sig
   }
 }
 
-proof fn one_sorted_order(a: Signature, b: Signature) {
-  require a.is_sorted(), b.is_sorted(), is_permutation(a, b)
-  claim a == b
-
-  permutation_sorted(a, b, (first, second) => first < second)
-}
-
 proof fn same_profiles(a: [Die], b: [Die]) {
   require pair_off(a, b)
   claim a.map(die => profile_of(die)) == b.map(die => profile_of(die))
