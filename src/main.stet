@@ -4,6 +4,7 @@ import io
 import system
 import unix { Stderr }
 import ./arguments { BadRequest, Options, read_request, refuse_stray_die }
+import ./csv
 import ./dice { TooLarge }
 import ./factoring { factor_totals }
 import ./report
@@ -42,7 +43,7 @@ fn run(options: Options, arguments: [Text]) -> u8 {
       and identical(found.request, request)
       and wanted > options.limit
       and not found.sets.is_empty()
-      and io.printed() == report.file_for(found.sets.keys().first_items(options.limit))
+      and io.printed() == csv.file_for(found.sets.keys().first_items(options.limit))
   }
 
   // It stays empty if there's no set, or the request is refused.
@@ -84,7 +85,7 @@ fn run(options: Options, arguments: [Text]) -> u8 {
   // Exit code 0 comes with a list of sets, and 1 with the news that there's none.
   claim if succeeds {
     (result == 0 and not options.csv and report.describe_offers returned _)
-      or (result == 0 and options.csv and report.offers_as_csv returned _)
+      or (result == 0 and options.csv and csv.offers_as_csv returned _)
       or (result == 1 and report.explain_no_sets returned _)
       or (result == 1 and report.explain_nearest returned _)
       or (result == 1 and report.explain_only_copies returned _)
@@ -118,8 +119,8 @@ fn run(options: Options, arguments: [Text]) -> u8 {
   }
 
   if options.csv {
-    csv = report.offers_as_csv(offers, options.limit)
-    io.with_stdout(add => add(csv))
+    file = csv.offers_as_csv(offers, options.limit)
+    io.with_stdout(add => add(file))
     warn(report.describe_unsplit(factoring) + report.describe_stop(offers, options.limit))
   } else {
     print(report.describe_offers(offers, options.limit))

@@ -1,4 +1,4 @@
-// The text that a member reads.
+// The text of the usual report, in the order that a member reads it.
 part proofs/report
 
 import ./dice { Die, highest_total, lowest_total, roll_count }
@@ -21,45 +21,41 @@ pub fn describe_original(original: [Die]) -> Text {
 pub fn describe_factoring(original: [Die], factoring: Factoring) -> Text {
   totals = count_totals(in_steps(original, factoring.step))
   var product = formula([factoring.repeats], shift: factoring.lowest_total)
-  var legend = "", unsplit = List<Text>()
-  for at, name in factor_names(factoring) {
-    factor = factoring.factors[at]
-    if factor.kind is :unsplit { unsplit.push(name) }
+  for at, name in factor_names(factoring.factors) {
     power = factoring.powers[at]
     product.add(if power == 1 { " * {name}" } else { " * {name}^{power}" })
-    legend.add(describe_factor(name, factor))
   }
 
   sum = formula(totals.counts, shift: factoring.lowest_total, step: factoring.step)
-  "Totals = {sum}\n       = {product}\n" + legend + disclose(unsplit)
+  "Totals = {sum}\n       = {product}\n" + describe_factors(factoring.factors)
 }
 
-// The lines of `describe_factoring` that are about unsplit factors, if there are any.
+// The end of `describe_factoring`, from the first unsplit factor on, if there is one.
 pub fn describe_unsplit(factoring: Factoring) -> Text {
+  first = factoring.factors.find_where(factor => factor.kind is :unsplit) else return ""
+  describe_factors(factoring.factors[first..])
+}
+
+// Writes each factor out, and then discloses those that are unsplit.
+fn describe_factors(factors: [Factor]) -> Text {
   var legend = "", unsplit = List<Text>()
-  for at, name in factor_names(factoring) {
-    factor = factoring.factors[at]
-    if factor.kind is not :unsplit { continue }
-    unsplit.push(name)
-    legend.add(describe_factor(name, factor))
+  for at, name in factor_names(factors) {
+    legend.add("  {name} = {formula(factors[at].polynomial)}\n")
+    if factors[at].kind is :unsplit { unsplit.push(name) }
   }
 
-  if unsplit.is_empty() { "" } else { legend + disclose(unsplit) }
+  legend + disclose(unsplit)
 }
 
-fn factor_names(factoring: Factoring) -> List<Text> {
+fn factor_names(factors: [Factor]) -> List<Text> {
   var unsplit = 0
-  factoring.factors.map(factor => match factor.kind {
+  factors.map(factor => match factor.kind {
     :cyclotomic(order) => "C{order}"
     :unsplit => {
       unsplit += 1
       "U{unsplit}"
     }
   })
-}
-
-fn describe_factor(name: Str, factor: Factor) -> Text {
-  "  {name} = {formula(factor.polynomial)}\n"
 }
 
 fn disclose(unsplit: [Text]) -> Text {
@@ -140,100 +136,6 @@ pub fn describe_offers(offers: Offers, limit: Int) -> Text {
   text + found_all(offers.sets.size)
 }
 
-// What the file has for one die: "1,d4", say, and then a comma and the number on each face.
-spec fn line_for(set_number: Int, die: Die) -> [u8] {
-  signed_decimal(set_number)
-    + ",d"
-    + signed_decimal(die.size)
-    + die.flat_map(label => [','] + signed_decimal(label))
-    + "\n"
-}
-
-// The whole file for these sets, which are numbered from 1.
-pub spec fn file_for(sets: [List<Die>]) -> [u8] {
-  last = sets.last() else return []
-  file_for(sets[..sets.size - 1]) + by_shape(last).flat_map(die => line_for(sets.size, die))
-}
-
-// The sets of `describe_offers`, with a line for each die and nothing else.
-pub fn offers_as_csv(offers: Offers, limit: Int) -> Text {
-  require limit >= 1
-  claim result.bytes == file_for(offers.sets.keys().first_items(limit))
-
-  // There's no word, space or quote to delete.
-  claim every byte in result.bytes { byte is '0'..='9' | '-' | 'd' | ',' | '\n' }
-
-  sets = offers.sets.keys()
-  shown = sets.first_items(limit)
-  var text = ""
-  for at, set in shown {
-    invariant text.bytes == file_for(shown[..at])
-
-    text.add(set_as_csv(at + 1, set))
-  }
-
-  text
-}
-
-fn set_as_csv(set_number: Int, set: [Die]) -> Text {
-  claim result.bytes == by_shape(set).flat_map(die => line_for(set_number, die))
-
-  var text = ""
-  for die in by_shape(set) { text.add(die_as_csv(set_number, die)) }
-  text
-}
-
-fn die_as_csv(set_number: Int, die: Die) -> Text {
-  claim result.bytes == line_for(set_number, die)
-
-  var line = "{set_number},d{die.size}"
-  for label in die { line.add(",{label}") }
-  line + "\n"
-}
-
-// The "Stopped" line, if the limit leaves an offer out.
-pub fn describe_stop(offers: Offers, limit: Int) -> Text {
-  claim result.is_empty() == (offers.sets.size <= limit)
-
-  if offers.sets.size > limit { "{stopped_at(limit)}\n" } else { "" }
-}
-
-fn stopped_at(shown: Int) -> Text {
-  "Stopped at {shown.with_noun("set")}. There are more: raise --limit to see them."
-}
-
-fn found_all(shown: Int) -> Text {
-  "Found {shown.with_noun("new set")}, with exactly the original chance of every total."
-}
-
-pub fn explain_no_sets(request: Request, obstacle: Obstacle?) -> Text {
-  proved require if obstacle is some(:too_few_blanks | :min_too_high | :max_too_low) {
-    is_impossible(request)
-  }
-
-  dice = dice_in_set(request)
-  known =
-    obstacle else return "Found no new set. Try other --shapes, another --count or wider limits."
-  "No set exists: " + match known {
-    :too_few_blanks =>
-      "there aren't enough blanks for {dice}. Try more --shapes or a lower --count."
-    :min_too_high =>
-      "{dice} can't total as little as {lowest_total(request.original)}. Try a lower --min."
-    :max_too_low =>
-      "{dice} can't total as much as {highest_total(request.original)}. Try a higher --max."
-    :wrong_shapes(weight) =>
-      "the numbers of faces have to multiply to a multiple of {weight}. Try other --shapes."
-  }
-}
-
-pub fn explain_only_copies() -> Text {
-  "Found only copies of the original. Leave out --distinct to see them."
-}
-
-pub fn explain_nearest(needed: Tenths) -> Text {
-  "Found no set that keeps that. The nearest needs --within {with_one_decimal(needed)}."
-}
-
 // Dice that are alike share a line.
 data Row { quantity: Int, die: Die }
 
@@ -265,7 +167,7 @@ fn describe_dice(dice: [Die]) -> Text {
 }
 
 // The order in which a set's dice are printed.
-fn by_shape(dice: [Die]) -> List<Die> {
+pub fn by_shape(dice: [Die]) -> List<Die> {
   claim is_permutation(result, dice)
 
   dice.sorted_by(die => die.size)
@@ -350,4 +252,47 @@ fn describe_chance(chance: Chance) -> Text {
   }
 
   "{chance.ways}/{chance.rolls} ({percent}%)"
+}
+
+// The "Stopped" line, if the limit leaves an offer out.
+pub fn describe_stop(offers: Offers, limit: Int) -> Text {
+  claim result.is_empty() == (offers.sets.size <= limit)
+
+  if offers.sets.size > limit { "{stopped_at(limit)}\n" } else { "" }
+}
+
+fn stopped_at(shown: Int) -> Text {
+  "Stopped at {shown.with_noun("set")}. There are more: raise --limit to see them."
+}
+
+fn found_all(shown: Int) -> Text {
+  "Found {shown.with_noun("new set")}, with exactly the original chance of every total."
+}
+
+pub fn explain_no_sets(request: Request, obstacle: Obstacle?) -> Text {
+  proved require if obstacle is some(:too_few_blanks | :min_too_high | :max_too_low) {
+    is_impossible(request)
+  }
+
+  dice = dice_in_set(request)
+  known =
+    obstacle else return "Found no new set. Try other --shapes, another --count or wider limits."
+  "No set exists: " + match known {
+    :too_few_blanks =>
+      "there aren't enough blanks for {dice}. Try more --shapes or a lower --count."
+    :min_too_high =>
+      "{dice} can't total as little as {lowest_total(request.original)}. Try a lower --min."
+    :max_too_low =>
+      "{dice} can't total as much as {highest_total(request.original)}. Try a higher --max."
+    :wrong_shapes(weight) =>
+      "the numbers of faces have to multiply to a multiple of {weight}. Try other --shapes."
+  }
+}
+
+pub fn explain_only_copies() -> Text {
+  "Found only copies of the original. Leave out --distinct to see them."
+}
+
+pub fn explain_nearest(needed: Tenths) -> Text {
+  "Found no set that keeps that. The nearest needs --within {with_one_decimal(needed)}."
 }
