@@ -3,24 +3,30 @@ import cli
 import io
 import system
 import unix { Stderr }
-import ./arguments { BadRequest, Options, read_request, refuse_stray_die }
+import ./arguments { BadRequest, Limit, Options, read_request, refuse_stray_die }
 import ./csv
 import ./dice { TooLarge }
-import ./factoring { factor_totals }
+import ./factoring { Factoring, factor_totals }
 import ./report
+import ./request { Request }
 import ./search { find_obstacle, find_offers }
+import ./tolerance { Tenths }
 
-// Writes the line at once, since the search that follows may take a while.
-fn print(line: Str) { io.with_stdout(add => add("{line}\n")) }
-
-// With --csv, what a member has to be told goes to standard error, where it stays out of the file.
-// io.print_error would hide a write that failed.
-fn warn(text: Str) {
-  if not text.is_empty() and Stderr.write(text) is :failed(reason) {
-    fail io.Error { path: "standard error", reason }
+fn main() -> u8 {
+  options = cli.read<Options>("redice") catch e { return cli.report(e) }
+  run(options, Env.args().map(argument => "{argument}")) catch e {
+    match e {
+      BadRequest(bad) => io.report(2, "redice: {system.unquoted_line(bad.message)}")
+      TooLarge(_) => io.report(
+        2,
+        "redice: these dice need counts too large for 64 bits. Try fewer or smaller dice",
+      )
+      io.Error(lost) => io.report(101, "redice: output was lost: {lost}")
+    }
   }
 }
 
+// Returns the exit code.
 fn run(options: Options, arguments: [Text]) -> u8 {
   // The offers are judged by the request that was read, and the search is asked for enough of them
   // to tell whether the limit leaves any out.
@@ -97,48 +103,59 @@ fn run(options: Options, arguments: [Text]) -> u8 {
   refuse_stray_die(arguments)
   request = read_request(options)
   factoring = factor_totals(request.original)
-  if not options.csv {
-    print(report.describe_original(request.original))
-    print(report.describe_factoring(request.original, factoring))
-    print(report.describe_request(request))
+  if options.csv {
+    answer_with_csv(request, factoring, options.limit)
+  } else {
+    answer_with_report(request, factoring, options.limit)
   }
+}
 
-  offers = find_offers(request, factoring, wanted: options.limit + 1)
+fn answer_with_report(request: Request, factoring: Factoring, limit: Limit) -> u8 {
+  print(report.describe_original(request.original))
+  print(report.describe_factoring(request.original, factoring))
+  print(report.describe_request(request))
+  offers = find_offers(request, factoring, wanted: limit + 1)
   if offers.sets.is_empty() {
-    ending = if offers.nearest is some(needed) {
-      report.explain_nearest(needed)
-    } else if request.distinct
-        and not find_offers(request.with_copies(), factoring, wanted: 1).sets.is_empty() {
-      report.explain_only_copies()
-    } else {
-      report.explain_no_sets(request, find_obstacle(request, factoring))
-    }
-
-    if options.csv { warn("{report.describe_unsplit(factoring)}{ending}\n") } else { print(ending) }
+    print(explain_empty_list(request, factoring, offers.nearest))
     return 1
   }
 
-  if options.csv {
-    file = csv.offers_as_csv(offers, options.limit)
-    io.with_stdout(add => add(file))
-    warn(report.describe_unsplit(factoring) + report.describe_stop(offers, options.limit))
-  } else {
-    print(report.describe_offers(offers, options.limit))
-  }
-
+  print(report.describe_offers(offers, limit))
   0
 }
 
-fn main() -> u8 {
-  options = cli.read<Options>("redice") catch e { return cli.report(e) }
-  run(options, Env.args().map(argument => "{argument}")) catch e {
-    match e {
-      BadRequest(bad) => io.report(2, "redice: {system.unquoted_line(bad.message)}")
-      TooLarge(_) => io.report(
-        2,
-        "redice: these dice need counts too large for 64 bits. Try fewer or smaller dice",
-      )
-      io.Error(lost) => io.report(101, "redice: output was lost: {lost}")
-    }
+// What a member has to be told goes to standard error, where it stays out of the file.
+fn answer_with_csv(request: Request, factoring: Factoring, limit: Limit) -> u8 {
+  offers = find_offers(request, factoring, wanted: limit + 1)
+  if offers.sets.is_empty() {
+    explanation = explain_empty_list(request, factoring, offers.nearest)
+    warn("{report.describe_unsplit(factoring)}{explanation}\n")
+    return 1
+  }
+
+  file = csv.offers_as_csv(offers, limit)
+  io.with_stdout(add => add(file))
+  warn(report.describe_unsplit(factoring) + report.describe_stop(offers, limit))
+  0
+}
+
+// With --distinct, this may search again, to see whether only copies were left out.
+fn explain_empty_list(request: Request, factoring: Factoring, nearest: Tenths?) -> Text {
+  if nearest is some(needed) { return report.explain_nearest(needed) }
+  if request.distinct
+      and not find_offers(request.with_copies(), factoring, wanted: 1).sets.is_empty() {
+    return report.explain_only_copies()
+  }
+
+  report.explain_no_sets(request, find_obstacle(request, factoring))
+}
+
+// Writes the line at once, since the search that follows may take a while.
+fn print(line: Str) { io.with_stdout(add => add("{line}\n")) }
+
+// Writes to standard error. io.print_error would hide a write that failed.
+fn warn(text: Str) {
+  if not text.is_empty() and Stderr.write(text) is :failed(reason) {
+    fail io.Error { path: "standard error", reason }
   }
 }
