@@ -10,7 +10,7 @@ pub fn for_each_choice<E>(
   weight: Int,
   visit: fn([Int]) fails E,
 ) {
-  var search = Search { blanks }
+  var search = ChoiceSearch { blanks }
   _ = search.choose(blanks.keys().sorted(), [], count, weight, visit)
 }
 
@@ -68,14 +68,14 @@ fn fewest_faces(die: Die) -> Int {
 // The part of `weight` that other dice have to supply, beside one with this many faces.
 pub fn weight_left(weight: Int, faces: Int) -> Int { weight / weight.gcd(faces) }
 
-type Search {
+type ChoiceSearch {
   blanks: read Map<Int, Int>,
   // For a count and a weight, how many of the smallest shapes are known to lead nowhere.
   dead_ends: Map<(Int, Int), Int> = Map(),
 }
 
 // Adds `count` blanks of these shapes to those chosen. Returns whether there was any way to.
-fn Search.choose<E>(
+fn ChoiceSearch.choose<E>(
   edit self,
   shapes: [Int],
   chosen: [Int],

@@ -21,11 +21,11 @@ pub fn for_each_grouping<E>(
   var positions = Map<Powers, Int>()
   for at, pattern in patterns { positions[pattern.powers] = at }
   widest = patterns.map(pattern => pattern.width()).max() else panic("1 is always a pattern")
-  var search = Search { patterns, positions, widest, shapes, forecast }
+  var search = GroupingSearch { patterns, positions, widest, shapes, forecast }
   _ = search.share(factoring.powers, factoring.weight(), factoring.width(), misses: 1, visit)
 }
 
-type Search {
+type GroupingSearch {
   patterns: [Pattern],
   positions: Map<Powers, Int>,
   widest: Int,
@@ -39,7 +39,7 @@ type Search {
 
 // Shares out the factors that are `left`, which have this weight and width. Returns whether there
 // was any way. `misses` is the product of the chosen patterns' misses, or 1 if there's no forecast.
-fn Search.share<E>(
+fn GroupingSearch.share<E>(
   edit self,
   left: Powers,
   weight: Int,
@@ -86,12 +86,12 @@ fn Search.share<E>(
   found
 }
 
-fn Search.dice_from(self, chosen: [Int]) -> List<Die> {
+fn GroupingSearch.dice_from(self, chosen: [Int]) -> List<Die> {
   List.filled_by(chosen.size, blank => @patterns[chosen[blank]].on_blank(@shapes[blank]))
 }
 
 // Whether two patterns are out of order, though each would fit the other's blank.
-fn Search.is_swapped(self, chosen: [Int]) -> Bool {
+fn GroupingSearch.is_swapped(self, chosen: [Int]) -> Bool {
   any later in 0..chosen.size {
     any earlier in 0..later {
       chosen[later] < chosen[earlier]

@@ -19,14 +19,14 @@ pub fn Pattern.on_blank(self, faces: Int) -> Die {
 // Every pattern that fits a blank of one of these shapes, with its labels at most `width` apart.
 pub fn find_patterns(factoring: Factoring, shapes: [Int], width: Int) -> List<Pattern>
     fails nothing {
-  var steps = List<Step>(), common_stride = 0
+  var decisions = List<Decision>(), common_stride = 0
   for at in reverse deciding_order(factoring) {
     common_stride = common_stride.gcd(stride_of(factoring.factors[at].polynomial))
-    steps.insert(0, Step { factor: at, stride: common_stride })
+    decisions.insert(0, Decision { factor: at, stride: common_stride })
   }
 
-  var search = Search { factoring, shapes, width, powers: List.filled(steps.size, 0) }
-  search.extend(steps, [1], 1)
+  var search = PatternSearch { factoring, shapes, width, powers: List.filled(decisions.size, 0) }
+  search.extend(decisions, [1], 1)
   take search.found
 }
 
@@ -43,10 +43,10 @@ fn stride_of(polynomial: Polynomial) -> Int {
   common
 }
 
-// A step decides one factor's power. That factor and all later ones are polynomials in x^stride.
-data Step { factor: Int, stride: Int }
+// A decision sets one factor's power. That factor and all later ones are polynomials in x^stride.
+data Decision { factor: Int, stride: Int }
 
-type Search {
+type PatternSearch {
   factoring: read Factoring,
   shapes: [Int],
   width: Int,
@@ -54,14 +54,19 @@ type Search {
   found: List<Pattern> = [],
 }
 
-// `product` is made of the earlier steps' factors. A negative coefficient doesn't rule it out,
+// `product` is made of the factors decided so far. A negative coefficient doesn't rule it out,
 // since a later factor may cancel that. But its weight and its degree can only grow. Its
 // coefficients may wrap, so only look at numbers that are small in any product that leads to a die.
-fn Search.extend(edit self, steps: [Step], take product: Polynomial, take weight: Int) {
-  step = steps.first() else return @keep_if_die(product, weight)
-  factor = @factoring.factors[step.factor]
-  if not may_become_die(product, step.stride) { return }
-  for power in 0..=@factoring.powers[step.factor] {
+fn PatternSearch.extend(
+  edit self,
+  decisions: [Decision],
+  take product: Polynomial,
+  take weight: Int,
+) {
+  decision = decisions.first() else return @keep_if_die(product, weight)
+  factor = @factoring.factors[decision.factor]
+  if not may_become_die(product, decision.stride) { return }
+  for power in 0..=@factoring.powers[decision.factor] {
     if power > 0 {
       weight *= factor.weight()
       if not @shapes.any(faces => faces % weight == 0) { return }
@@ -69,8 +74,8 @@ fn Search.extend(edit self, steps: [Step], take product: Polynomial, take weight
       product = wrapping_multiply(product, factor.polynomial)
     }
 
-    @powers[step.factor] = power
-    @extend(steps[1..], copy product, weight)
+    @powers[decision.factor] = power
+    @extend(decisions[1..], copy product, weight)
   }
 }
 
@@ -94,7 +99,7 @@ fn may_become_die(product: Polynomial, stride: Int) -> Bool {
   true
 }
 
-fn Search.keep_if_die(edit self, product: Polynomial, weight: Int) {
+fn PatternSearch.keep_if_die(edit self, product: Polynomial, weight: Int) {
   if product.any(count => count < 0 or count > weight) { return }
   labels = terms(product).flat_map(term => List.filled(term.coefficient, term.power))
   @found.push(Pattern { powers: @powers, labels })

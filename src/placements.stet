@@ -10,13 +10,13 @@ pub fn for_each_placement<E>(
   ceiling: Int,
   visit: fn([Die]) fails E,
 ) {
-  Search { dice: grouping.sorted(), floor, ceiling }.place([], lowest_total, visit)
+  PlacementSearch { dice: grouping.sorted(), floor, ceiling }.place([], lowest_total, visit)
 }
 
-type Search { dice: List<Die>, floor: Int, ceiling: Int }
+type PlacementSearch { dice: List<Die>, floor: Int, ceiling: Int }
 
 // The first dice count from `starts`, and the starts of the rest have to add up to `left`.
-fn Search.place<E>(self, starts: [Int], left: Int, visit: fn([Die]) fails E) {
+fn PlacementSearch.place<E>(self, starts: [Int], left: Int, visit: fn([Die]) fails E) {
   decreases @dice.size - starts.size
 
   if starts.size == @dice.size {
@@ -32,7 +32,7 @@ fn Search.place<E>(self, starts: [Int], left: Int, visit: fn([Die]) fails E) {
 
 // The range of starts for the next die that leave a way to place the others. Dice that are alike
 // take their starts in rising order, so that swapping two doesn't make a new placement.
-fn Search.next_starts(self, starts: [Int], left: Int) -> (Int, Int) {
+fn PlacementSearch.next_starts(self, starts: [Int], left: Int) -> (Int, Int) {
   at = starts.size
   die = @dice[at]
   alike = @dice[at..].count(other => other == die)

@@ -4,12 +4,13 @@ part proofs/search
 import ./blanks { for_each_choice, is_on_smallest_blanks, smallest_blanks }
 import ./copies { Signature, signature }
 import ./dice { Die, highest_total, lowest_total }
-import ./factoring { Factoring, Powers, factor_totals }
+import ./factoring { Factoring, factor_totals }
 import ./groupings { for_each_grouping }
 import ./offers { Offers, fits_blanks, within_limits }
 import ./ones { Forecast, forecast_for }
-import ./patterns { Pattern, deciding_order, find_patterns }
+import ./patterns { Pattern, find_patterns }
 import ./placements { for_each_placement }
+import ./ranking { sort_best_first }
 import ./request { Request }
 import ./scaling { in_steps, scaled }
 import ./sharing { may_share_out }
@@ -165,25 +166,4 @@ fn first_placement(grouping: [Die], low: Int, floor: Int, ceiling: Int) -> List<
   }
 
   panic("with no obstacle, every grouping of narrow enough patterns can be placed")
-}
-
-// Patterns that fill a blank without repeats, and are close to an original die, go first. They're
-// the likeliest to leave factors that suit the other blanks. The patterns are for the dice in
-// steps, but the order of the list goes by the factors that the member is shown.
-fn sort_best_first(edit patterns: [Pattern], factoring: Factoring) {
-  sources = deciding_order(factoring).map(factor => factoring.sources[factor])
-  patterns.sort_by(pattern => sources.map(source => pattern.powers[source]))  // This breaks ties.
-  patterns.sort_by(pattern => (-pattern.weight(), strangeness(pattern, factoring)))
-}
-
-// How many factors the pattern differs by from the nearest original die.
-fn strangeness(pattern: Pattern, factoring: Factoring) -> Int {
-  distances = factoring.original_shares.map(share => distance(share, pattern, factoring.sources))
-  distances.min() else panic("there's an original die")
-}
-
-fn distance(share: Powers, pattern: Pattern, sources: [Int]) -> Int {
-  var total = 0
-  for at, power in share { total += (power - pattern.powers[sources[at]]).abs() }
-  total
 }

@@ -17,11 +17,11 @@ pub fn may_share_out(factoring: Factoring, patterns: [Pattern], count: Int) -> B
   }
 
   widest = patterns.map(pattern => pattern.width()).max() else panic("1 is always a pattern")
-  var search = Search { patterns, holders, widest }
-  search.share(factoring.powers, factoring.width(), count)
+  var look = QuickLook { patterns, holders, widest }
+  look.may_use_up(factoring.powers, factoring.width(), count)
 }
 
-type Search {
+type QuickLook {
   patterns: [Pattern],
   holders: [List<Int>],  // For each factor, the positions of the patterns that have it.
   widest: Int,
@@ -29,8 +29,9 @@ type Search {
   tries: Int = 0,
 }
 
-// Some die has to take each factor, so this starts with the one that the fewest patterns have.
-fn Search.share(edit self, left: Powers, width: Int, count: Int) -> Bool {
+// Whether `count` patterns may use up the factors that are `left`, which have this width. Some die
+// has to take each factor, so this starts with the one that the fewest patterns have.
+fn QuickLook.may_use_up(edit self, left: Powers, width: Int, count: Int) -> Bool {
   if width > count * @widest { return false }
   if @too_few.get(left) is some(known) and count <= known { return false }
   remaining = List.filled_by(left.size, factor => Int(factor)).filter(factor => left[factor] > 0)
@@ -40,7 +41,9 @@ fn Search.share(edit self, left: Powers, width: Int, count: Int) -> Bool {
     if @tries > most_tries { return true }
     pattern = @patterns[at]
     if not is_within(pattern.powers, left) { continue }
-    if @share(without(left, pattern.powers), width - pattern.width(), count - 1) { return true }
+    if @may_use_up(without(left, pattern.powers), width - pattern.width(), count - 1) {
+      return true
+    }
   }
 
   @too_few[left] = count

@@ -19,14 +19,14 @@ test "a d20's factors need a die that's 10 wide, and then one more die" {
 test "a look that runs out of tries doesn't rule a set out" {
   factoring = factor_totals(dice_of("d20"))
   patterns = find_patterns(factoring, [20], width: 10)
-  var search = Search {
+  var look = QuickLook {
     patterns,
     holders: List.filled(factoring.factors.size, [0]),
     widest: 10,
     tries: most_tries,
   }
 
-  expect search.share(factoring.powers, factoring.width(), count: 2)
+  expect look.may_use_up(factoring.powers, factoring.width(), count: 2)
 }
 
 type Width = Int where 0 <= it <= 20
