@@ -27,6 +27,13 @@ pub fn cyclotomic(order: Int) -> Polynomial {
   series
 }
 
+// The largest n for which the polynomial of this order is one in x^n.
+pub fn cyclotomic_stride(order: Int) -> Int {
+  var stride = order
+  for prime in prime_divisors(order) { stride /= prime }
+  stride
+}
+
 // The orders of the factors of the polynomial of this order, once x^step is put in place of x. They
 // are those whose roots become its roots, when they're raised to that power.
 pub fn scaled_orders(order: Int, step: Int) -> List<Int> {

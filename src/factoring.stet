@@ -1,44 +1,56 @@
 // Factors the polynomial of a set's totals. That's the product of its dice's polynomials, which are
 // factored one at a time, so that what's left unsplit of two dice stays two pieces.
-import ./cyclotomic { candidate_orders, cyclotomic, scaled_orders }
+//
+// Dice such as 10,20,30 are factored in steps, as 0,1,2, which has far fewer factors. The search
+// regroups only those. That misses nothing: a gap between two faces of a new die is also a gap
+// between two totals, so it's a whole number of steps.
+import ./cyclotomic { candidate_orders, cyclotomic, cyclotomic_stride, scaled_orders }
 import ./dice { Die, highest, lowest, lowest_total }
-import ./polynomial { Polynomial, degree, divide, in_powers_of }
+import ./polynomial { Polynomial, degree, divide, in_powers_of, stride_of }
 import ./scaling { common_step, in_steps }
 
 pub type Kind = cyclotomic(order: Int) | unsplit
+
+// Cyclotomic factors are listed by their order, and unsplit ones after them.
+fn Kind.rank(self) -> (Int, Int) {
+  if self is :cyclotomic(order) { (0, order) } else { (1, 0) }
+}
+
+// What a factor of this kind splits into, once x^step is put in place of x. An unsplit factor has
+// no root of unity for a root, and gains none, so it stays whole.
+fn Kind.scaled(self, step: Int) -> List<Kind> {
+  match self {
+    :cyclotomic(small) => scaled_orders(small, step).map(order => Kind.cyclotomic(order))
+    :unsplit => [:unsplit]
+  }
+}
+
+// A factor of the dice in steps.
 pub data Factor { kind: Kind, polynomial: Polynomial }
 
 // Its value at x = 1. Giving a die this factor multiplies the faces that it needs by this much.
 pub fn Factor.weight(self) -> Int { @polynomial.sum() }
 
-// Cyclotomic factors are listed by their order, and unsplit ones after them.
-fn Factor.rank(self) -> (Int, Int) {
-  if @kind is :cyclotomic(order) { (0, order) } else { (1, 0) }
-}
-
-// What it factors into, once x^step is put in place of x. An unsplit factor has no root of unity
-// for a root, and gains none, so it stays whole.
-fn Factor.scaled(self, step: Int) -> List<Factor> {
-  match @kind {
-    :cyclotomic(small) => scaled_orders(small, step).map(order => {
-      Factor { kind: :cyclotomic(order), polynomial: cyclotomic(order) }
-    })
-    :unsplit => [Factor { kind: :unsplit, polynomial: in_powers_of(@polynomial, step) }]
-  }
-}
-
-// How many copies there are of each of a Factoring's factors.
+// How many copies there are of each of `Factoring.factors`. No Powers counts the shown factors.
 pub type Powers = List<Int>
 
-// The totals are `repeats` times x^`lowest_total` times each factor to its power.
+// A factor of the totals in the member's own numbers. It's a piece of a factor of the dice in
+// steps, and goes wherever that one goes. Its polynomial may be huge, so that isn't kept.
+pub type ShownFactor { pub readonly kind: Kind, source: Int }
+
+pub fn ShownFactor.power_in(self, powers: Powers) -> Int { powers[@source] }
+
+// The totals of `small_dice` are `repeats` times each of `factors` to its power. The original's are
+// `repeats` times x^`lowest_total` times each of `shown` to its power.
 pub data Factoring {
-  repeats: Int,
+  step: Int,              // Every gap between two faces of an original die is a multiple of this.
+  small_dice: List<Die>,  // The original dice in steps, counting from 0.
   lowest_total: Int,
+  repeats: Int,
   factors: List<Factor>,
   powers: Powers,
   original_shares: List<Powers>,  // How the original dice share those powers out.
-  step: Int,  // Every gap between two faces of a die is a multiple of this.
-  sources: List<Int>,  // For each factor, the factor of the dice in steps that it's from.
+  shown: List<ShownFactor>,       // The cyclotomic ones by their order, and then the unsplit ones.
 }
 
 // The fewest rolls that can give the totals their chances.
@@ -48,45 +60,68 @@ pub fn Factoring.weight(self) -> Int {
   weight
 }
 
-// How far the highest total is above the lowest.
+// How many steps the highest total is above the lowest.
 pub fn Factoring.width(self) -> Int {
   var width = 0
   for at, factor in @factors { width += degree(factor.polynomial) * @powers[at] }
   width
 }
 
+pub fn Factoring.shown_polynomial(self, shown: ShownFactor) -> Polynomial {
+  match shown.kind {
+    :cyclotomic(order) => cyclotomic(order)
+    :unsplit => in_powers_of(@factors[shown.source].polynomial, @step)
+  }
+}
+
+// The stride of that polynomial, without working it out.
+pub fn Factoring.shown_stride(self, shown: ShownFactor) -> Int {
+  match shown.kind {
+    :cyclotomic(order) => cyclotomic_stride(order)
+    :unsplit => stride_of(@factors[shown.source].polynomial) * @step
+  }
+}
+
 pub fn factor_totals(original: [Die]) -> Factoring {
-  step = common_step(original)
+  factor_in_steps(original, common_step(original))
+}
+
+// Any step that divides the dice's gaps gives the same shown factors, and the same sets.
+pub fn factor_in_steps(original: [Die], step: Int) -> Factoring {
   small_dice = in_steps(original, step)
   factors_by_die = small_dice.map(die => factor_die(die))
   all_copies = factors_by_die.flat_map(copies => copies)
-  small_factors = Set.of(all_copies).keys().sorted_by(factor => factor.rank())
-
-  // Each piece of a small factor is in a die just as often as that factor is.
-  var pieces = List<(Factor, Int)>()
-  for source, factor in small_factors {
-    for piece in take factor.scaled(step) { pieces.push((piece, source)) }
-  }
-
-  pieces.sort_by(piece => piece.0.rank())
-  sources = pieces.map(piece => piece.1)
+  factors = Set.of(all_copies).keys().sorted_by(factor => factor.kind.rank())
+  powers = powers_of(factors, all_copies)
+  original_shares = factors_by_die.map(copies => powers_of(factors, copies))
+  shown = shown_factors(factors, step)
 
   var repeats = 1
   for die in small_dice { repeats *= common_divisor(face_counts(die)) }
 
   Factoring {
-    repeats,
-    lowest_total: lowest_total(original),
-    factors: pieces.map(piece => piece.0),
-    powers: powers_of(small_factors, sources, all_copies),
-    original_shares: factors_by_die.map(copies => powers_of(small_factors, sources, copies)),
     step,
-    sources,
+    small_dice,
+    lowest_total: lowest_total(original),
+    repeats,
+    factors,
+    powers,
+    original_shares,
+    shown,
   }
 }
 
-fn powers_of(factors: [Factor], sources: [Int], copies: [Factor]) -> Powers {
-  sources.map(source => Int(copies.count(other => other == factors[source])))
+fn powers_of(factors: [Factor], copies: [Factor]) -> Powers {
+  factors.map(factor => Int(copies.count(other => other == factor)))
+}
+
+fn shown_factors(factors: [Factor], step: Int) -> List<ShownFactor> {
+  var shown = List<ShownFactor>()
+  for source, factor in factors {
+    for kind in factor.kind.scaled(step) { shown.push(ShownFactor { kind, source }) }
+  }
+
+  shown.sorted_by(piece => piece.kind.rank())
 }
 
 // How many faces show each number, from the die's lowest up.

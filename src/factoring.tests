@@ -2,9 +2,16 @@ import ./helpers { SmallDie, dice_of, every_roll }
 import ./polynomial { wrapping_multiply }
 import ./totals { Totals, count_totals }
 
-fn kinds_and_powers(text: Str) -> (List<Kind>, Powers) {
+// The factors that the member is shown, and their powers.
+fn Factoring.shown_factors(self) -> List<Factor> {
+  @shown.map(piece => Factor { kind: piece.kind, polynomial: @shown_polynomial(piece) })
+}
+
+fn Factoring.shown_powers(self) -> List<Int> { @shown.map(piece => piece.power_in(@powers)) }
+
+fn kinds_and_powers(text: Str) -> (List<Kind>, List<Int>) {
   factoring = factor_totals(dice_of(text))
-  (factoring.factors.map(factor => factor.kind), factoring.powers)
+  (factoring.shown_factors().map(factor => factor.kind), factoring.shown_powers())
 }
 
 test "divides out each cyclotomic factor as often as it goes" {
@@ -22,8 +29,11 @@ test "the factors multiply back to the totals" (a: SmallDie, b: SmallDie) {
   set: List<Die> = [a.with_at_most(12), b.with_at_most(12)]
   factoring = factor_totals(set)
   var product: Polynomial = [factoring.repeats]
-  for at, factor in factoring.factors {
-    for _ in 0..factoring.powers[at] { product = wrapping_multiply(product, factor.polynomial) }
+  for at, factor in factoring.shown_factors() {
+    for _ in 0..factoring.shown_powers()[at] {
+      product = wrapping_multiply(product, factor.polynomial)
+    }
+
     match factor.kind {
       :cyclotomic(order) => expect factor.polynomial == cyclotomic(order)
       :unsplit => for order in 2..60 { expect divide(factor.polynomial, cyclotomic(order)) is none }
@@ -62,7 +72,7 @@ test "finds every cyclotomic factor of a wide, lopsided die" (
     labels.push(at * step + gap)
   }
 
-  factors = factor_totals([labels.sorted()]).factors
+  factors = factor_totals([labels.sorted()]).shown_factors()
   expect factors.map(factor => factor.kind) == orders_of_even_die(faces, step) + [:unsplit]
   expect factors[factors.size - 1].polynomial == [Int(heavy)] + List.filled(gap - 1, 0) + [1]
 }
@@ -77,9 +87,9 @@ test "finds a factor that a wide die has several times" {
 
 test "a die with small factors isn't refused for what's left partway through dividing them out" {
   set_time_limit(120s)
-  expect factor_totals(dice_of("0,15015,15015,15015,30030,30030,30030,45045")).powers
+  expect factor_totals(dice_of("0,15015,15015,15015,30030,30030,30030,45045")).shown_powers()
     == List.filled(32, 3)
-  expect factor_totals(dice_of("0,15015,15015,15015,30030,30030,30030,45045 3d3")).powers
+  expect factor_totals(dice_of("0,15015,15015,15015,30030,30030,30030,45045 3d3")).shown_powers()
     == List.filled(33, 3)
 }
 
@@ -91,9 +101,9 @@ test "a die that stands for many coins has just their factors" (copies: Copies, 
   die: Die = every_roll(steps.map(step => [0, step])).map(roll => roll.sum()).sorted()
   expected = steps.flat_map(step => orders_of_even_die(2, step))
   factoring = factor_totals([die])
-  expect Set.of(factoring.factors.map(factor => factor.kind)) == Set.of(expected)
-  for at, factor in factoring.factors {
-    expect factoring.powers[at] == expected.count(kind => kind == factor.kind)
+  expect Set.of(factoring.shown_factors().map(factor => factor.kind)) == Set.of(expected)
+  for at, factor in factoring.shown_factors() {
+    expect factoring.shown_powers()[at] == expected.count(kind => kind == factor.kind)
   }
 }
 
@@ -110,10 +120,11 @@ test "multiplied dice have the factors that dividing each die finds" (
   by_die = set.map(die => factor_die(die))
   all = by_die.flat_map(copies => copies)
   factoring = factor_totals(set)
-  expect factoring.factors == Set.of(all).keys().sorted_by(factor => factor.rank())
-  for at, factor in factoring.factors {
-    expect factoring.powers[at] == all.count(other => other == factor)
-    expect factoring.original_shares.map(share => share[at])
+  expect factoring.shown_factors() == Set.of(all).keys().sorted_by(factor => factor.kind.rank())
+  for at, factor in factoring.shown_factors() {
+    expect factoring.shown_powers()[at] == all.count(other => other == factor)
+    expect factoring.shown_stride(factoring.shown[at]) == stride_of(factor.polynomial)
+    expect factoring.original_shares.map(share => factoring.shown[at].power_in(share))
       == by_die.map(copies => Int(copies.count(other => other == factor)))
   }
 }

@@ -112,7 +112,7 @@ fn run(options: Options, arguments: [Text]) -> u8 {
 
 fn answer_with_report(request: Request, factoring: Factoring, limit: Limit) -> u8 {
   print(report.describe_original(request.original))
-  print(report.describe_factoring(request.original, factoring))
+  print(report.describe_factoring(factoring))
   print(report.describe_request(request))
   offers = find_offers(request, factoring, wanted: limit + 1)
   if offers.sets.is_empty() {

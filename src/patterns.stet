@@ -1,9 +1,9 @@
 // Finds the products of factors that could be one die.
 import ./dice { Die }
 import ./factoring { Factoring, Powers }
-import ./polynomial { Polynomial, degree, terms, wrapping_multiply }
+import ./polynomial { Polynomial, degree, stride_of, terms, wrapping_multiply }
 
-// A product with no negative coefficient, as the fewest faces that show it, counting from 0.
+// A product with no negative coefficient, as the fewest faces that show it, in steps from 0.
 pub data Pattern { powers: Powers, labels: List<Int> }
 
 pub fn Pattern.weight(self) -> Int { @labels.size }
@@ -16,12 +16,13 @@ pub fn Pattern.on_blank(self, faces: Int) -> Die {
   @labels.flat_map(label => List.filled(faces / @weight(), label))
 }
 
-// Every pattern that fits a blank of one of these shapes, with its labels at most `width` apart.
+// Every pattern that fits a blank of one of these shapes, and is at most `width` steps wide.
 pub fn find_patterns(factoring: Factoring, shapes: [Int], width: Int) -> List<Pattern>
     fails nothing {
+  strides = factoring.factors.map(factor => stride_of(factor.polynomial))
   var decisions = List<Decision>(), common_stride = 0
-  for at in reverse deciding_order(factoring) {
-    common_stride = common_stride.gcd(stride_of(factoring.factors[at].polynomial))
+  for at in reverse deciding_order(strides) {
+    common_stride = common_stride.gcd(strides[at])
     decisions.insert(0, Decision { factor: at, stride: common_stride })
   }
 
@@ -30,17 +31,9 @@ pub fn find_patterns(factoring: Factoring, shapes: [Int], width: Int) -> List<Pa
   take search.found
 }
 
-// The positions of the factors, in the order that their powers are decided. Lower powers go first.
-pub fn deciding_order(factoring: Factoring) -> List<Int> {
-  strides = factoring.factors.map(factor => stride_of(factor.polynomial))
+// The positions of factors with these strides, in the order that their powers are decided.
+pub fn deciding_order(strides: [Int]) -> List<Int> {
   List.filled_by(strides.size, at => Int(at)).sorted_by(at => strides[at])
-}
-
-// The largest n for which this is a polynomial in x^n.
-fn stride_of(polynomial: Polynomial) -> Int {
-  var common = 0
-  for term in terms(polynomial) { common = common.gcd(term.power) }
-  common
 }
 
 // A decision sets one factor's power. That factor and all later ones are polynomials in x^stride.

@@ -1,4 +1,4 @@
-import ./factoring { factor_totals }
+import ./factoring { factor_in_steps, factor_totals }
 import ./helpers { SmallDie, dice_of, every_roll }
 
 fn labels_from(original: Str, faces: Int, width: Int) -> List<List<Int>> {
@@ -34,8 +34,9 @@ fn every_product(factoring: Factoring) -> List<Polynomial> {
   products
 }
 
+// A step of 1 leaves the search all of the factors of spaced dice.
 fn check_pruning(original: [Die], faces: Int) {
-  factoring = factor_totals(original)
+  factoring = factor_in_steps(original, step: 1)
   expect find_patterns(factoring, [faces], width: 1000).size == every_product(factoring)
     .count(product => product.all(count => count >= 0) and faces % product.sum() == 0)
 }
@@ -82,7 +83,7 @@ test "patterns don't depend on how large a part of their product gets" (
 ) {
   set_time_limit(120s)
   prime = each(3, 31, 101)
-  var factoring = factor_totals(dice_of("{coins}x0,{prime}"))
+  var factoring = factor_in_steps(dice_of("{coins}x0,{prime}"), step: 1)
   if is_reversed { factoring.factors.reverse() }
 
   var expected = List<List<Int>>()

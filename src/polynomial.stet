@@ -53,6 +53,13 @@ pub fn in_powers_of(polynomial: Polynomial, step: Int) -> Polynomial {
   spread
 }
 
+// The largest n for which this is a polynomial in x^n.
+pub fn stride_of(polynomial: Polynomial) -> Int {
+  var common = 0
+  for term in terms(polynomial) { common = common.gcd(term.power) }
+  common
+}
+
 pub data Term { power: Int, coefficient: Int }
 
 // The terms that aren't zero.
@@ -68,15 +75,16 @@ pub fn terms(polynomial: Polynomial) -> List<Term> {
 // Writes the polynomial in x^step, times x^shift, as in "1 - x + 2x^2".
 pub fn formula(polynomial: Polynomial, shift: Int = 0, step: Int = 1) -> Text {
   var text = ""
-  for term in terms(polynomial) {
+  for at, coefficient in polynomial {
+    if coefficient == 0 { continue }
     if not text.is_empty() {
-      text.add(if term.coefficient < 0 { " - " } else { " + " })
-    } else if term.coefficient < 0 {
+      text.add(if coefficient < 0 { " - " } else { " + " })
+    } else if coefficient < 0 {
       text.add("-")
     }
 
-    power = term.power * step + shift
-    if term.coefficient.abs() != 1 or power == 0 { text.add_int(term.coefficient.abs()) }
+    power = at * step + shift
+    if coefficient.abs() != 1 or power == 0 { text.add_int(coefficient.abs()) }
     if power != 0 { text.add("x") }
     if power != 0 and power != 1 { text.add("^{power}") }
   }

@@ -3,11 +3,10 @@ part proofs/report
 
 import ./dice { Die, highest_total, lowest_total, roll_count }
 import ./effects { Chance, Effect }
-import ./factoring { Factor, Factoring }
+import ./factoring { Factoring, ShownFactor }
 import ./offers { Offers }
 import ./polynomial { formula }
 import ./request { Request }
-import ./scaling { in_steps }
 import ./search { Obstacle, is_impossible }
 import ./tolerance { Tenths }
 import ./totals { count_totals }
@@ -18,38 +17,38 @@ pub fn describe_original(original: [Die]) -> Text {
     + describe_dice(original)
 }
 
-pub fn describe_factoring(original: [Die], factoring: Factoring) -> Text {
-  totals = count_totals(in_steps(original, factoring.step))
+pub fn describe_factoring(factoring: Factoring) -> Text {
+  totals = count_totals(factoring.small_dice)
   var product = formula([factoring.repeats], shift: factoring.lowest_total)
-  for at, name in factor_names(factoring.factors) {
-    power = factoring.powers[at]
+  for at, name in factor_names(factoring.shown) {
+    power = factoring.shown[at].power_in(factoring.powers)
     product.add(if power == 1 { " * {name}" } else { " * {name}^{power}" })
   }
 
   sum = formula(totals.counts, shift: factoring.lowest_total, step: factoring.step)
-  "Totals = {sum}\n       = {product}\n" + describe_factors(factoring.factors)
+  "Totals = {sum}\n       = {product}\n" + describe_factors(factoring, factoring.shown)
 }
 
 // The end of `describe_factoring`, from the first unsplit factor on, if there is one.
 pub fn describe_unsplit(factoring: Factoring) -> Text {
-  first = factoring.factors.find_where(factor => factor.kind is :unsplit) else return ""
-  describe_factors(factoring.factors[first..])
+  first = factoring.shown.find_where(piece => piece.kind is :unsplit) else return ""
+  describe_factors(factoring, factoring.shown[first..])
 }
 
-// Writes each factor out, and then discloses those that are unsplit.
-fn describe_factors(factors: [Factor]) -> Text {
+// Writes each of these factors out, and then discloses those that are unsplit.
+fn describe_factors(factoring: Factoring, shown: [ShownFactor]) -> Text {
   var legend = "", unsplit = List<Text>()
-  for at, name in factor_names(factors) {
-    legend.add("  {name} = {formula(factors[at].polynomial)}\n")
-    if factors[at].kind is :unsplit { unsplit.push(name) }
+  for at, name in factor_names(shown) {
+    legend.add("  {name} = {formula(factoring.shown_polynomial(shown[at]))}\n")
+    if shown[at].kind is :unsplit { unsplit.push(name) }
   }
 
   legend + disclose(unsplit)
 }
 
-fn factor_names(factors: [Factor]) -> List<Text> {
+fn factor_names(shown: [ShownFactor]) -> List<Text> {
   var unsplit = 0
-  factors.map(factor => match factor.kind {
+  shown.map(piece => match piece.kind {
     :cyclotomic(order) => "C{order}"
     :unsplit => {
       unsplit += 1

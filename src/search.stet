@@ -4,7 +4,7 @@ part proofs/search
 import ./blanks { for_each_choice, is_on_smallest_blanks, smallest_blanks }
 import ./copies { Signature, signature }
 import ./dice { Die, highest_total, lowest_total }
-import ./factoring { Factoring, factor_totals }
+import ./factoring { Factoring }
 import ./groupings { for_each_grouping }
 import ./offers { Offers, fits_blanks, within_limits }
 import ./ones { Forecast, forecast_for }
@@ -12,7 +12,7 @@ import ./patterns { Pattern, find_patterns }
 import ./placements { for_each_placement }
 import ./ranking { sort_best_first }
 import ./request { Request }
-import ./scaling { in_steps, scaled }
+import ./scaling { scaled }
 import ./sharing { may_share_out }
 import ./totals { reaches_extremes, same_odds }
 
@@ -68,7 +68,7 @@ fn propose_sets(edit offers: Offers, request: Request, factoring: Factoring, wan
   low = factoring.lowest_total
   ceiling = request.max else (highest_total(request.original) - (request.count - 1) * request.min)
   groupings = prepare_groupings(request, factoring, width: ceiling - request.min)
-  if not may_share_out(groupings.small, groupings.patterns, request.count) { return }
+  if not may_share_out(factoring, groupings.patterns, request.count) { return }
 
   // A forecast skips no set that passes. But if none does, the nearest may be one that it skipped.
   if forecast_for(request, factoring, groupings.patterns) is some(forecast) {
@@ -113,34 +113,29 @@ fn propose_sets(edit offers: Offers, request: Request, factoring: Factoring, wan
 // The groupings that a request allows, on every choice of blanks.
 type Groupings {
   request: read Request,
-  step: Int,
-  small: Factoring,         // The factors of the dice in steps,
-  patterns: List<Pattern>,  // and their patterns.
+  factoring: read Factoring,
+  patterns: List<Pattern>,
   smallest: Map<Int, Int>,  // The blanks that a set with the fewest faces may use.
 }
 
-// A gap between two faces of a new die is also a gap between two totals, so it's a whole number of
-// steps. It's enough to regroup the factors of the dice in steps, which are far fewer.
 fn prepare_groupings(request: Request, factoring: Factoring, width: Int) -> Groupings {
-  step = factoring.step
-  small = if step == 1 { factoring } else { factor_totals(in_steps(request.original, step)) }
-  var patterns = find_patterns(small, request.blanks.keys(), width / step)
+  var patterns = find_patterns(factoring, request.blanks.keys(), width / factoring.step)
   sort_best_first(edit patterns, factoring)
   weights = Set.of(patterns.map(pattern => pattern.weight()))
   smallest = smallest_blanks(request.blanks, request.count, weights)
-  Groupings { request, step, small, patterns, smallest }
+  Groupings { request, factoring, patterns, smallest }
 }
 
 // Of the choices of blanks that suit some patterns, the one with the fewest faces is met first.
 // That's because it's no larger than any other, blank for blank, when both are in order of size.
 fn Groupings.for_each<E>(self, forecast: Forecast?, visit: fn([Die], Bool) fails E) {
   blanks = if @request.distinct { @smallest } else { @request.blanks }
-  for_each_choice(blanks, @request.count, @small.weight(), shapes => {
+  for_each_choice(blanks, @request.count, @factoring.weight(), shapes => {
     // A set with too many rolls has to be reached, as it refuses the request even if it would fail.
     usable = if can_count_rolls(shapes) { forecast } else { none }
-    for_each_grouping(@small, @patterns, shapes, usable, (grouping, is_swapped) => {
+    for_each_grouping(@factoring, @patterns, shapes, usable, (grouping, is_swapped) => {
       if @request.distinct and not is_on_smallest_blanks(grouping, @smallest) { return }
-      visit(grouping.map(die => scaled(die, @step)), is_swapped)
+      visit(grouping.map(die => scaled(die, @factoring.step)), is_swapped)
     })
   })
 }

@@ -1,6 +1,7 @@
 import tasks
 import ./draws { draw, draw_narrowed }
 import ./effects { Effect }
+import ./factoring { factor_in_steps, factor_totals }
 import ./helpers { SmallDie, dice_of, rolls_alike }
 import ./model { every_new_set, is_near, rising_lists, without_copies }
 import ./polynomial { Polynomial, wrapping_multiply }
@@ -117,7 +118,7 @@ test "many drawn requests have sets, of each kind that the search treats differe
 
 // What's left of the die when its cyclotomic factors are divided out.
 fn unsplit_part(die: Die) -> Polynomial {
-  factors = factor_totals([die]).factors
+  factors = factor_in_steps([die], step: 1).factors
   factors.first_where(factor => factor.kind is :unsplit)?.polynomial else [1]
 }
 
@@ -162,10 +163,8 @@ type Multiplier = Int where 2 <= it <= 6
 
 // Compares the search with one that isn't told of the step.
 fn check_in_steps(request: Request) {
-  factoring = factor_totals(request.original)
-  sources = List.filled_by(factoring.factors.size, at => Int(at))
-  expected = find_offers(request, Factoring { ..factoring, step: 1, sources }, wanted: 200)
-  offers = find_offers(request, factoring, wanted: 200)
+  expected = find_offers(request, factor_in_steps(request.original, step: 1), wanted: 200)
+  offers = find_offers(request, factor_totals(request.original), wanted: 200)
   expect offers.sets.keys() == expected.sets.keys() and offers.nearest == expected.nearest
 }
 

@@ -1,6 +1,6 @@
 import ./blanks { for_each_choice }
 import ./draws { draw }
-import ./factoring { factor_totals }
+import ./factoring { factor_in_steps, factor_totals }
 import ./groupings { for_each_grouping }
 import ./helpers { dice_of }
 import ./patterns { find_patterns }
@@ -37,7 +37,7 @@ test "small dice may be shared out just if some choice of unlimited blanks has a
 ) {
   set_time_limit(120s)
   request = draw(seed).request
-  factoring = factor_totals(request.original)
+  factoring = factor_in_steps(request.original, step: 1)
   patterns = find_patterns(factoring, request.blanks.keys(), width)
   unlimited = Map.of(request.blanks.keys(), faces => (faces, Int(request.count)))
   var has_grouping = false

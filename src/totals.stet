@@ -1,5 +1,5 @@
-// How often dice roll each total. This counts from the faces alone, and shares no code with the
-// search, so that it can judge what the search finds.
+// How often dice roll each total. This counts from the faces alone, with no factors, so that it can
+// judge what the search finds. It shares `scaling` with the search, and its proof covers that too.
 part proofs/totals
 
 import ./dice { Die, highest, lowest, lowest_total, roll_count, rolls }
