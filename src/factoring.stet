@@ -34,6 +34,14 @@ pub fn Factor.weight(self) -> Int { @polynomial.sum() }
 // How many copies there are of each of `Factoring.factors`. No Powers counts the shown factors.
 pub type Powers = List<Int>
 
+pub fn without(whole: Powers, part: Powers) -> Powers {
+  List.filled_by(whole.size, factor => whole[factor] - part[factor])
+}
+
+pub fn is_within(part: Powers, whole: Powers) -> Bool {
+  every factor in 0..whole.size { part[factor] <= whole[factor] }
+}
+
 // A factor of the totals in the member's own numbers. It's a piece of a factor of the dice in
 // steps, and goes wherever that one goes. Its polynomial may be huge, so that isn't kept.
 pub type ShownFactor { pub readonly kind: Kind, source: Int }

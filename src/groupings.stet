@@ -1,9 +1,9 @@
 // Shares all of the factors out among chosen blanks.
 import ./blanks { weight_left }
 import ./dice { Die }
-import ./factoring { Factoring, Powers }
+import ./factoring { Factoring, Powers, is_within, without }
 import ./ones { Forecast, misses_of }
-import ./patterns { Pattern }
+import ./patterns { Pattern, greatest_width }
 
 // Visits each way to give every blank a pattern, so that no factor is left over. `shapes` has each
 // blank's faces, in order. The dice that are visited count from 0. With a forecast, it skips
@@ -20,8 +20,14 @@ pub fn for_each_grouping<E>(
 
   var positions = Map<Powers, Int>()
   for at, pattern in patterns { positions[pattern.powers] = at }
-  widest = patterns.map(pattern => pattern.width()).max() else panic("1 is always a pattern")
-  var search = GroupingSearch { patterns, positions, widest, shapes, forecast }
+  var search = GroupingSearch {
+    patterns,
+    positions,
+    widest: greatest_width(patterns),
+    shapes,
+    forecast,
+  }
+
   _ = search.share(factoring.powers, factoring.weight(), factoring.width(), misses: 1, visit)
 }
 
@@ -99,14 +105,6 @@ fn GroupingSearch.is_swapped(self, chosen: [Int]) -> Bool {
         and @shapes[later] % @patterns[chosen[earlier]].weight() == 0
     }
   }
-}
-
-pub fn without(whole: Powers, part: Powers) -> Powers {
-  List.filled_by(whole.size, factor => whole[factor] - part[factor])
-}
-
-pub fn is_within(part: Powers, whole: Powers) -> Bool {
-  every factor in 0..whole.size { part[factor] <= whole[factor] }
 }
 
 fn can_carry(shapes: [Int], take weight: Int) -> Bool {

@@ -9,6 +9,10 @@ pub data Pattern { powers: Powers, labels: List<Int> }
 pub fn Pattern.weight(self) -> Int { @labels.size }
 pub fn Pattern.width(self) -> Int { @labels[@labels.size - 1] }
 
+pub fn greatest_width(patterns: [Pattern]) -> Int {
+  patterns.map(pattern => pattern.width()).max() else panic("1 is always a pattern")
+}
+
 // A larger blank shows each of the labels several times, which leaves their chances alone.
 pub fn Pattern.on_blank(self, faces: Int) -> Die {
   require faces % @weight() == 0

@@ -1,8 +1,7 @@
 // A quick look at whether the factors can be shared out at all. If they can't, the search would
 // find that out afresh for every choice of blanks.
-import ./factoring { Factoring, Powers }
-import ./groupings { is_within, without }
-import ./patterns { Pattern }
+import ./factoring { Factoring, Powers, is_within, without }
+import ./patterns { Pattern, greatest_width }
 
 // After trying this many patterns, the look ends undecided, so that it never holds a search up.
 const most_tries = 1_000_000
@@ -16,8 +15,7 @@ pub fn may_share_out(factoring: Factoring, patterns: [Pattern], count: Int) -> B
     }
   }
 
-  widest = patterns.map(pattern => pattern.width()).max() else panic("1 is always a pattern")
-  var look = QuickLook { patterns, holders, widest }
+  var look = QuickLook { patterns, holders, widest: greatest_width(patterns) }
   look.may_use_up(factoring.powers, factoring.width(), count)
 }
 
