@@ -22,8 +22,16 @@ pub spec fn rolls(dice: [Die]) -> Int {
 pub fn roll_count(dice: [Die]) -> Int {
   claim if succeeds { result == rolls(dice) }
 
-  var count = 1
-  for die in dice { count = count.checked_mul(die.size) else fail TooLarge {} }
+  checked_product(dice, die => die.size) else fail TooLarge {}
+}
 
-  count
+// Whether `roll_count` would succeed for dice with these numbers of faces.
+pub fn can_count_rolls(shapes: [Int]) -> Bool {
+  checked_product(shapes, faces => faces) is not none
+}
+
+fn checked_product<T>(items: [T], value: fn(T) -> Int) -> Int? {
+  var product = 1
+  for item in items { product = try product.checked_mul(value(item)) }
+  product
 }

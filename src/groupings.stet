@@ -2,7 +2,7 @@
 import ./blanks { weight_left }
 import ./dice { Die }
 import ./factoring { Factoring, Powers, is_within, without }
-import ./ones { Forecast, misses_of }
+import ./ones { Forecast, Outlook }
 import ./patterns { Pattern, greatest_width }
 
 // Visits each way to give every blank a pattern, so that no factor is left over. `shapes` has each
@@ -28,7 +28,7 @@ pub fn for_each_grouping<E>(
     forecast,
   }
 
-  _ = search.share(factoring.powers, factoring.weight(), factoring.width(), misses: 1, visit)
+  _ = search.share(factoring.powers, factoring.weight(), factoring.width(), visit)
 }
 
 type GroupingSearch {
@@ -38,19 +38,19 @@ type GroupingSearch {
   shapes: [Int],
   forecast: Forecast?,
   chosen: List<Int> = [],  // The position of each blank's pattern, so far.
-  // For a blank, the factors left and the misses, a position from which on no pattern leads
-  // anywhere.
-  dead_ends: Map<(Int, Powers, Int), Int> = Map(),
+  // For a blank and the factors left, a position from which on no pattern leads anywhere.
+  dead_ends: Map<(Int, Powers), Int> = Map(),
+  // The same with a forecast, where it also depends on the outlook.
+  foreseen_ends: Map<(Int, Powers, Outlook), Int> = Map(),
 }
 
 // Shares out the factors that are `left`, which have this weight and width. Returns whether there
-// was any way. `misses` is the product of the chosen patterns' misses, or 1 if there's no forecast.
+// was any way.
 fn GroupingSearch.share<E>(
   edit self,
   left: Powers,
   weight: Int,
   width: Int,
-  misses: Int,
   visit: fn([Die], Bool) fails E,
 ) -> Bool {
   claim if succeeds { @chosen.size == old @chosen.size }
@@ -59,9 +59,7 @@ fn GroupingSearch.share<E>(
   blank: Int = @chosen.size
   faces = @shapes[blank]
   if width > (@shapes.size - blank) * @widest { return false }
-  if edit @forecast is some(forecast) and not forecast.may_pass(@shapes[blank..], weight, misses) {
-    return false
-  }
+  if edit @forecast is some(forecast) and not forecast.may_pass(@chosen, weight) { return false }
 
   // Blanks of one shape take patterns in order, so that swapping two doesn't make a new grouping.
   first = if blank > 0 and @shapes[blank - 1] == faces { @chosen[blank - 1] } else { 0 }
@@ -74,7 +72,7 @@ fn GroupingSearch.share<E>(
   }
 
   var found = false
-  end = @dead_ends.get((blank, left, misses)) else @patterns.size
+  end = @dead_end(left) else @patterns.size
   for at in first..end {
     pattern = @patterns[at]
     if faces % pattern.weight() != 0 or not is_within(pattern.powers, left) { continue }
@@ -82,14 +80,28 @@ fn GroupingSearch.share<E>(
     if not can_carry(@shapes[blank + 1..], other_weight) { continue }
 
     others = without(left, pattern.powers)
-    more_misses = if @forecast is none { 1 } else { misses * misses_of(pattern) }
     @chosen.push(at)
-    if @share(others, other_weight, width - pattern.width(), more_misses, visit) { found = true }
+    if @share(others, other_weight, width - pattern.width(), visit) { found = true }
     @chosen.truncate(blank)
   }
 
-  if not found { @dead_ends[(blank, left, misses)] = min(first, end) }
+  if not found { @note_dead_end(left, min(first, end)) }
   found
+}
+
+fn GroupingSearch.dead_end(self, left: Powers) -> Int? {
+  blank: Int = @chosen.size
+  forecast = @forecast else return @dead_ends.get((blank, left))
+  @foreseen_ends.get((blank, left, forecast.outlook(@chosen)))
+}
+
+fn GroupingSearch.note_dead_end(edit self, left: Powers, position: Int) {
+  blank: Int = @chosen.size
+  if @forecast is some(forecast) {
+    @foreseen_ends[(blank, left, forecast.outlook(@chosen))] = position
+  } else {
+    @dead_ends[(blank, left)] = position
+  }
 }
 
 fn GroupingSearch.dice_from(self, chosen: [Int]) -> List<Die> {

@@ -7,7 +7,7 @@ import ./dice { Die, highest_total, lowest_total }
 import ./factoring { Factoring }
 import ./groupings { for_each_grouping }
 import ./offers { Offers, fits_blanks, within_limits }
-import ./ones { Forecast, forecast_for }
+import ./ones { Forecaster, forecaster_for }
 import ./patterns { Pattern, find_patterns }
 import ./placements { for_each_placement }
 import ./ranking { sort_best_first }
@@ -71,8 +71,8 @@ fn propose_sets(edit offers: Offers, request: Request, factoring: Factoring, wan
   if not may_share_out(factoring, groupings.patterns, request.count) { return }
 
   // A forecast skips no set that passes. But if none does, the nearest may be one that it skipped.
-  if forecast_for(request, factoring, groupings.patterns) is some(forecast) {
-    groupings.for_each(forecast, (grouping, _) => {
+  if forecaster_for(request, factoring, groupings.patterns) is some(forecaster) {
+    groupings.for_each(forecaster, (grouping, _) => {
       _ = collect(edit offers, first_placement(grouping, low, request.min, ceiling), wanted)
     })
 
@@ -81,7 +81,7 @@ fn propose_sets(edit offers: Offers, request: Request, factoring: Factoring, wan
 
   // --keep can turn down more groupings than memory holds, so with it they're found twice.
   var remembered = List<List<Die>>()
-  groupings.for_each(forecast: none, (grouping, _) => {
+  groupings.for_each(forecaster: none, (grouping, _) => {
     if request.keep.is_empty() { remembered.push(grouping) }
     _ = collect(edit offers, first_placement(grouping, low, request.min, ceiling), wanted)
   })
@@ -101,7 +101,7 @@ fn propose_sets(edit offers: Offers, request: Request, factoring: Factoring, wan
   // Copies have the same chances. So a copy of an earlier grouping is only worth placing if that
   // one was near enough.
   var near = Set<Signature>()
-  groupings.for_each(forecast: none, (grouping, is_swapped) => {
+  groupings.for_each(forecaster: none, (grouping, is_swapped) => {
     is_copy = is_swapped or not is_on_smallest_blanks(grouping, groupings.smallest)
     if is_copy and not near.has(signature(grouping)) { return }
     for_each_placement(grouping, low, request.min, ceiling, set => {
@@ -128,22 +128,15 @@ fn prepare_groupings(request: Request, factoring: Factoring, width: Int) -> Grou
 
 // Of the choices of blanks that suit some patterns, the one with the fewest faces is met first.
 // That's because it's no larger than any other, blank for blank, when both are in order of size.
-fn Groupings.for_each<E>(self, forecast: Forecast?, visit: fn([Die], Bool) fails E) {
+fn Groupings.for_each<E>(self, forecaster: read Forecaster?, visit: fn([Die], Bool) fails E) {
   blanks = if @request.distinct { @smallest } else { @request.blanks }
   for_each_choice(blanks, @request.count, @factoring.weight(), shapes => {
-    // A set with too many rolls has to be reached, as it refuses the request even if it would fail.
-    usable = if can_count_rolls(shapes) { forecast } else { none }
-    for_each_grouping(@factoring, @patterns, shapes, usable, (grouping, is_swapped) => {
+    forecast = forecaster?.forecast(shapes)
+    for_each_grouping(@factoring, @patterns, shapes, forecast, (grouping, is_swapped) => {
       if @request.distinct and not is_on_smallest_blanks(grouping, @smallest) { return }
       visit(grouping.map(die => scaled(die, @factoring.step)), is_swapped)
     })
   })
-}
-
-fn can_count_rolls(shapes: [Int]) -> Bool {
-  var rolls = 1
-  for faces in shapes { rolls = rolls.checked_mul(faces) else return false }
-  true
 }
 
 // Returns whether the set's kept chances are near enough.
