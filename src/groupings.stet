@@ -1,20 +1,62 @@
-// Shares all of the factors out among chosen blanks.
-import ./blanks { weight_left }
+// Shares all of the factors out among the blanks.
+import ./blanks { for_each_choice, is_on_smallest_blanks, smallest_blanks, weight_left }
 import ./dice { Die }
 import ./factoring { Factoring, Powers, is_within, without }
-import ./ones { Forecast, Outlook }
-import ./patterns { Pattern, greatest_width }
+import ./ones { Forecast, Forecaster, Outlook }
+import ./patterns { Pattern, find_patterns, greatest_width }
+import ./ranking { sort_best_first }
+import ./request { Request }
+import ./scaling { scaled }
 
-// Visits each way to give every blank a pattern, so that no factor is left over. `shapes` has each
-// blank's faces, in order. The dice that are visited count from 0. With a forecast, it skips
-// groupings that are sure to fail `--keep ones`. `visit` is also told if the grouping is an earlier
-// one with two patterns swapped.
+// A pattern for each blank, with no factor left over.
+pub data Grouping {
+  dice: List<Die>,   // These count from 0, in the member's own numbers and not in steps.
+  is_swapped: Bool,  // Whether it's an earlier grouping, with two patterns on each other's blanks.
+}
+
+// The groupings that a request allows, on every choice of blanks.
+pub type Groupings {
+  request: read Request,
+  pub readonly factoring: read Factoring,
+  pub readonly patterns: List<Pattern>,
+  smallest: Map<Int, Int>,  // The blanks that a set with the fewest faces may use.
+}
+
+// No die's numbers may be more than `width` apart.
+pub fn Groupings.new(request: Request, factoring: Factoring, width: Int) -> Groupings {
+  var patterns = find_patterns(factoring, request.blanks.keys(), width / factoring.step)
+  sort_best_first(edit patterns, factoring)
+  weights = Set.of(patterns.map(pattern => pattern.weight()))
+  smallest = smallest_blanks(request.blanks, request.count, weights)
+  Groupings { request, factoring, patterns, smallest }
+}
+
+// Of the choices of blanks that suit some patterns, the one with the fewest faces is met first.
+// That's because it's no larger than any other, blank for blank, when both are in order of size.
+// With a forecaster, this skips groupings that are sure to fail `--keep ones`.
+pub fn Groupings.for_each<E>(self, forecaster: read Forecaster?, visit: fn(Grouping) fails E) {
+  blanks = if @request.distinct { @smallest } else { @request.blanks }
+  for_each_choice(blanks, @request.count, @factoring.weight(), shapes => {
+    for_each_grouping(@factoring, @patterns, shapes, forecaster?.forecast(shapes), grouping => {
+      if not @request.distinct or is_on_smallest_blanks(grouping.dice, @smallest) {
+        visit(grouping)
+      }
+    })
+  })
+}
+
+// If this is true, `for_each` has already visited a copy of the grouping.
+pub fn Groupings.is_later_copy(self, grouping: Grouping) -> Bool {
+  grouping.is_swapped or not is_on_smallest_blanks(grouping.dice, @smallest)
+}
+
+// Visits each grouping on one choice of blanks. `shapes` has each blank's faces, in order.
 pub fn for_each_grouping<E>(
   factoring: Factoring,
   patterns: [Pattern],
   shapes: [Int],
   take forecast: Forecast?,
-  visit: fn([Die], Bool) fails E,
+  visit: fn(Grouping) fails E,
 ) {
   require shapes.size >= 1 and shapes.is_sorted()
 
@@ -24,6 +66,7 @@ pub fn for_each_grouping<E>(
     patterns,
     positions,
     widest: greatest_width(patterns),
+    step: factoring.step,
     shapes,
     forecast,
   }
@@ -35,6 +78,7 @@ type GroupingSearch {
   patterns: [Pattern],
   positions: Map<Powers, Int>,
   widest: Int,
+  step: Int,
   shapes: [Int],
   forecast: Forecast?,
   chosen: List<Int> = [],  // The position of each blank's pattern, so far.
@@ -51,7 +95,7 @@ fn GroupingSearch.share<E>(
   left: Powers,
   weight: Int,
   width: Int,
-  visit: fn([Die], Bool) fails E,
+  visit: fn(Grouping) fails E,
 ) -> Bool {
   claim if succeeds { @chosen.size == old @chosen.size }
   decreases @shapes.size - @chosen.size
@@ -66,8 +110,7 @@ fn GroupingSearch.share<E>(
   if blank == @shapes.size - 1 {
     last = @positions.get(left) else return false
     if last < first or faces % weight != 0 { return false }
-    chosen = @chosen + [last]
-    visit(@dice_from(chosen), @is_swapped(chosen))
+    visit(@grouping_of(@chosen + [last]))
     return true
   }
 
@@ -104,8 +147,12 @@ fn GroupingSearch.note_dead_end(edit self, left: Powers, position: Int) {
   }
 }
 
-fn GroupingSearch.dice_from(self, chosen: [Int]) -> List<Die> {
-  List.filled_by(chosen.size, blank => @patterns[chosen[blank]].on_blank(@shapes[blank]))
+fn GroupingSearch.grouping_of(self, chosen: [Int]) -> Grouping {
+  dice = List.filled_by(chosen.size, blank => {
+    scaled(@patterns[chosen[blank]].on_blank(@shapes[blank]), @step)
+  })
+
+  Grouping { dice, is_swapped: @is_swapped(chosen) }
 }
 
 // Whether two patterns are out of order, though each would fit the other's blank.

@@ -1,7 +1,6 @@
 import ./factoring { factor_totals }
 import ./helpers { dice_of }
 import ./model { are_copies }
-import ./patterns { find_patterns }
 
 fn groupings(original: Str, shapes: [Int]) -> List<List<Die>> {
   factoring = factor_totals(dice_of(original))
@@ -12,7 +11,7 @@ fn groupings(original: Str, shapes: [Int]) -> List<List<Die>> {
     patterns,
     shapes,
     forecast: none,
-    (set, _) => found.push(set.sorted()),
+    grouping => found.push(grouping.dice.sorted()),
   )
   found.sorted()
 }
@@ -38,10 +37,11 @@ test "a grouping is called swapped just if it's an earlier one with two dice on 
   factoring = factor_totals(dice_of(original))
   patterns = find_patterns(factoring, shapes, width: 100)
   var earlier = List<List<Die>>(), swapped = 0
-  for_each_grouping(factoring, patterns, shapes, forecast: none, (set, is_swapped) => {
-    expect is_swapped
+  for_each_grouping(factoring, patterns, shapes, forecast: none, grouping => {
+    set = grouping.dice
+    expect grouping.is_swapped
       == earlier.any(other => are_copies(set, other) and set.any(die => other.has(die)))
-    if is_swapped { swapped += 1 }
+    if grouping.is_swapped { swapped += 1 }
     earlier.push(set)
   })
 

@@ -1,18 +1,15 @@
 // The whole search: patterns, then blanks, then groupings, then placements.
 part proofs/search
 
-import ./blanks { for_each_choice, is_on_smallest_blanks, smallest_blanks }
+import ./blanks { for_each_choice }
 import ./copies { Signature, signature }
 import ./dice { Die, highest_total, lowest_total }
 import ./factoring { Factoring }
-import ./groupings { for_each_grouping }
+import ./groupings { Groupings }
 import ./offers { Offers, fits_blanks, within_limits }
-import ./ones { Forecaster, forecaster_for }
-import ./patterns { Pattern, find_patterns }
+import ./ones { forecaster_for }
 import ./placements { for_each_placement }
-import ./ranking { sort_best_first }
 import ./request { Request }
-import ./scaling { scaled }
 import ./sharing { may_share_out }
 import ./totals { reaches_extremes, same_odds }
 
@@ -67,13 +64,13 @@ pub fn find_offers(request: Request, factoring: Factoring, wanted: Int) -> Offer
 fn propose_sets(edit offers: Offers, request: Request, factoring: Factoring, wanted: Int) {
   low = factoring.lowest_total
   ceiling = request.max else (highest_total(request.original) - (request.count - 1) * request.min)
-  groupings = prepare_groupings(request, factoring, width: ceiling - request.min)
+  groupings = Groupings.new(request, factoring, width: ceiling - request.min)
   if not may_share_out(factoring, groupings.patterns, request.count) { return }
 
   // A forecast skips no set that passes. But if none does, the nearest may be one that it skipped.
   if forecaster_for(request, factoring, groupings.patterns) is some(forecaster) {
-    groupings.for_each(forecaster, (grouping, _) => {
-      _ = collect(edit offers, first_placement(grouping, low, request.min, ceiling), wanted)
+    groupings.for_each(forecaster, grouping => {
+      _ = collect(edit offers, first_placement(grouping.dice, low, request.min, ceiling), wanted)
     })
 
     if not offers.sets.is_empty() { return }
@@ -81,9 +78,9 @@ fn propose_sets(edit offers: Offers, request: Request, factoring: Factoring, wan
 
   // --keep can turn down more groupings than memory holds, so with it they're found twice.
   var remembered = List<List<Die>>()
-  groupings.for_each(forecaster: none, (grouping, _) => {
-    if request.keep.is_empty() { remembered.push(grouping) }
-    _ = collect(edit offers, first_placement(grouping, low, request.min, ceiling), wanted)
+  groupings.for_each(forecaster: none, grouping => {
+    if request.keep.is_empty() { remembered.push(grouping.dice) }
+    _ = collect(edit offers, first_placement(grouping.dice, low, request.min, ceiling), wanted)
   })
 
   // If every die has to count from --min, there's no other placement.
@@ -101,40 +98,10 @@ fn propose_sets(edit offers: Offers, request: Request, factoring: Factoring, wan
   // Copies have the same chances. So a copy of an earlier grouping is only worth placing if that
   // one was near enough.
   var near = Set<Signature>()
-  groupings.for_each(forecaster: none, (grouping, is_swapped) => {
-    is_copy = is_swapped or not is_on_smallest_blanks(grouping, groupings.smallest)
-    if is_copy and not near.has(signature(grouping)) { return }
-    for_each_placement(grouping, low, request.min, ceiling, set => {
-      if collect(edit offers, set, wanted) { near.add(signature(grouping)) }
-    })
-  })
-}
-
-// The groupings that a request allows, on every choice of blanks.
-type Groupings {
-  request: read Request,
-  factoring: read Factoring,
-  patterns: List<Pattern>,
-  smallest: Map<Int, Int>,  // The blanks that a set with the fewest faces may use.
-}
-
-fn prepare_groupings(request: Request, factoring: Factoring, width: Int) -> Groupings {
-  var patterns = find_patterns(factoring, request.blanks.keys(), width / factoring.step)
-  sort_best_first(edit patterns, factoring)
-  weights = Set.of(patterns.map(pattern => pattern.weight()))
-  smallest = smallest_blanks(request.blanks, request.count, weights)
-  Groupings { request, factoring, patterns, smallest }
-}
-
-// Of the choices of blanks that suit some patterns, the one with the fewest faces is met first.
-// That's because it's no larger than any other, blank for blank, when both are in order of size.
-fn Groupings.for_each<E>(self, forecaster: read Forecaster?, visit: fn([Die], Bool) fails E) {
-  blanks = if @request.distinct { @smallest } else { @request.blanks }
-  for_each_choice(blanks, @request.count, @factoring.weight(), shapes => {
-    forecast = forecaster?.forecast(shapes)
-    for_each_grouping(@factoring, @patterns, shapes, forecast, (grouping, is_swapped) => {
-      if @request.distinct and not is_on_smallest_blanks(grouping, @smallest) { return }
-      visit(grouping.map(die => scaled(die, @factoring.step)), is_swapped)
+  groupings.for_each(forecaster: none, grouping => {
+    if groupings.is_later_copy(grouping) and not near.has(signature(grouping.dice)) { return }
+    for_each_placement(grouping.dice, low, request.min, ceiling, set => {
+      if collect(edit offers, set, wanted) { near.add(signature(grouping.dice)) }
     })
   })
 }

@@ -5,6 +5,7 @@ import ./factoring { factor_in_steps, factor_totals }
 import ./helpers { SmallDie, dice_of, rolls_alike }
 import ./model { every_new_set, is_near, rising_lists, without_copies }
 import ./polynomial { Polynomial, wrapping_multiply }
+import ./scaling { scaled }
 
 fn request_for(original: Str, blanks: [(Int, Int)], count: Int, min: Int, max: Int?) -> Request {
   Request { original: dice_of(original), blanks: Map.of_pairs(blanks), count, min, max }

@@ -42,9 +42,7 @@ test "small dice may be shared out just if some choice of unlimited blanks has a
   unlimited = Map.of(request.blanks.keys(), faces => (faces, Int(request.count)))
   var has_grouping = false
   for_each_choice(unlimited, request.count, factoring.weight(), shapes => {
-    for_each_grouping(factoring, patterns, shapes, forecast: none, (_, _) => {
-      has_grouping = true
-    })
+    for_each_grouping(factoring, patterns, shapes, forecast: none, _ => { has_grouping = true })
   })
 
   expect may_share_out(factoring, patterns, request.count) == has_grouping
