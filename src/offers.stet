@@ -78,10 +78,14 @@ pub fn Offers.new(take request: Request) -> Offers {
   Offers { request, kept, seen }
 }
 
-// Adds the set, unless it's the original, is already here, moves a kept chance too far, or is an
-// unwanted copy. Of copies, the first to be proposed is the one that's offered. Returns whether its
-// kept chances are near enough.
-pub fn Offers.propose(edit self, dice: [Die]) -> Bool {
+// What became of a set that was proposed.
+pub type Verdict =
+  | added
+  | not_new  // It's the original or an earlier offer, or with --distinct a copy of one.
+  | too_far  // It moves a kept chance by more than --within.
+
+// Of copies, the first to be proposed is the one that's offered.
+pub fn Offers.propose(edit self, dice: [Die]) -> Verdict {
   claim identical(@request, old @request)
   claim every set in old @sets { @sets.has(set) }
   claim if succeeds
@@ -98,21 +102,26 @@ pub fn Offers.propose(edit self, dice: [Die]) -> Bool {
   }
 
   claim if (old @nearest) is some(before) { @nearest is some(least) and least <= before }
-  claim if succeeds and not result { not is_near(in_order(dice), @request, @request.within) }
-
-  set = in_order(dice)
-  if set == in_order(@request.original) or @sets.has(set) { return true }
-  needed = tolerance_needed(set, @kept, proof_only(@request.original))
-  if needed <= @request.within {
-    if @request.distinct and not @seen.add(set) { return true }
-    check(set, @request)
-    @sets.add(set)
-  } else if not (@nearest is some(least) and least <= needed) {
-    check(set, @request)
-    @nearest = needed
+  claim if succeeds and result == :too_far {
+    not is_near(in_order(dice), @request, @request.within)
   }
 
-  needed <= @request.within
+  set = in_order(dice)
+  if set == in_order(@request.original) or @sets.has(set) { return :not_new }
+  needed = tolerance_needed(set, @kept, proof_only(@request.original))
+  if needed > @request.within {
+    if not (@nearest is some(least) and least <= needed) {
+      check(set, @request)
+      @nearest = needed
+    }
+
+    return :too_far
+  }
+
+  if @request.distinct and not @seen.add(set) { return :not_new }
+  check(set, @request)
+  @sets.add(set)
+  :added
 }
 
 fn check(set: [Die], request: Request) {

@@ -12,11 +12,16 @@ fn two_d6() -> Request {
 
 test "a set is offered once, and the original never" {
   var offers = Offers.new(two_d6())
-  for set in ["2d6", "1,2,2,3,3,4 1,3,4,5,6,8", "8,6,5,4,3,1 1,2,2,3,3,4"] {
-    expect offers.propose(dice_of(set))
-  }
-
+  expect offers.propose(dice_of("2d6")) == :not_new
+  expect offers.propose(dice_of("1,2,2,3,3,4 1,3,4,5,6,8")) == :added
+  expect offers.propose(dice_of("8,6,5,4,3,1 1,2,2,3,3,4")) == :not_new
   expect offers.sets.keys() == [dice_of("1,2,2,3,3,4 1,3,4,5,6,8")]
+}
+
+test "a set that moves a kept chance too far is turned down" {
+  var offers = Offers.new(Request { ..two_d6(), keep: [:doubles] })
+  expect offers.propose(dice_of("1,2,2,3,3,4 1,3,4,5,6,8")) == :too_far
+  expect offers.sets.is_empty() and offers.nearest == 56
 }
 
 test "a set can be made only from the blanks, and within the limits" {

@@ -6,7 +6,7 @@ import ./copies { Signature, signature }
 import ./dice { Die, highest_total, lowest_total }
 import ./factoring { Factoring }
 import ./groupings { Groupings }
-import ./offers { Offers, fits_blanks, within_limits }
+import ./offers { Offers, Verdict, fits_blanks, within_limits }
 import ./ones { forecaster_for }
 import ./placements { for_each_placement }
 import ./request { Request }
@@ -101,16 +101,15 @@ fn propose_sets(edit offers: Offers, request: Request, factoring: Factoring, wan
   groupings.for_each(forecaster: none, grouping => {
     if groupings.is_later_copy(grouping) and not near.has(signature(grouping.dice)) { return }
     for_each_placement(grouping.dice, low, request.min, ceiling, set => {
-      if collect(edit offers, set, wanted) { near.add(signature(grouping.dice)) }
+      if collect(edit offers, set, wanted) != :too_far { near.add(signature(grouping.dice)) }
     })
   })
 }
 
-// Returns whether the set's kept chances are near enough.
-fn collect(edit offers: Offers, set: [Die], wanted: Int) -> Bool {
-  is_near = offers.propose(set)
+fn collect(edit offers: Offers, set: [Die], wanted: Int) -> Verdict {
+  verdict = offers.propose(set)
   if offers.sets.size >= wanted { fail Enough {} }
-  is_near
+  verdict
 }
 
 type Placed { set: List<Die> }
