@@ -1,16 +1,34 @@
 // Shares out the totals' power of x: the number that each die counts from.
-import ./dice { Die, highest }
+import ./dice { Die, highest, highest_total, lowest_total }
+import ./request { Request }
 
-// Visits each way to raise dice that count from 0, so that their lowest labels add up to
-// `lowest_total` and every label is from `floor` to `ceiling`. An even way comes first.
-pub fn for_each_placement<E>(
-  grouping: [Die],
-  lowest_total: Int,
-  floor: Int,
-  ceiling: Int,
-  visit: fn([Die]) fails E,
-) {
-  PlacementSearch { dice: grouping.sorted(), floor, ceiling }.place([], lowest_total, visit)
+// The dice's lowest labels have to add up to `lowest_total`, and every label has to be from `floor`
+// to `ceiling`.
+pub type Bounds { lowest_total: Int, floor: Int, ceiling: Int }
+
+// With no --max, a die can go as high as the highest total allows.
+pub fn Bounds.new(request: Request) -> Bounds {
+  ceiling = request.max else (highest_total(request.original) - (request.count - 1) * request.min)
+  Bounds { lowest_total: lowest_total(request.original), floor: request.min, ceiling }
+}
+
+// How far apart a die's labels may be.
+pub fn Bounds.width(self) -> Int { @ceiling - @floor }
+
+// Whether any of this many dice can count from above the floor.
+pub fn Bounds.has_slack(self, count: Int) -> Bool { count * @floor < @lowest_total }
+
+// Visits each way to raise dice that count from 0 into the bounds. An even way comes first.
+pub fn Bounds.for_each_placement<E>(self, grouping: [Die], visit: fn([Die]) fails E) {
+  search = PlacementSearch { dice: grouping.sorted(), floor: @floor, ceiling: @ceiling }
+  search.place([], @lowest_total, visit)
+}
+
+type Placed { set: List<Die> }
+
+pub fn Bounds.first_placement(self, grouping: [Die]) -> List<Die> {
+  @for_each_placement(grouping, set => { fail Placed { set } }) catch placed { return placed.set }
+  panic("with no obstacle, every grouping of narrow enough patterns can be placed")
 }
 
 type PlacementSearch { dice: List<Die>, floor: Int, ceiling: Int }
