@@ -17,7 +17,7 @@ pub data Grouping {
 // The groupings that a request allows, on every choice of blanks.
 pub type Groupings {
   request: read Request,
-  pub readonly factoring: read Factoring,
+  factoring: read Factoring,
   pub readonly patterns: List<Pattern>,
   smallest: Map<Int, Int>,  // The blanks that a set with the fewest faces may use.
 }
