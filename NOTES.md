@@ -12,7 +12,7 @@ None.
 6. The chances that I'm shown for doubles and other side effects are exact.
 7. If I'm told "No set exists", none does, even with an unsplit factor, and the reason that I'm given is true.
 8. The `--within` that I'm told I need shows a set, and a tenth less shows none.
-9. With `--csv`, the file has exactly the usual report's dice, in its order and under its set numbers, and nothing that I must delete before I import it. The exit code is the usual report's. Standard error gets just each unsplit factor with its disclosure, and then the "Stopped" line or the line that says there's no set. A refused request gets only its refusal.
+9. With `--csv`, the file has exactly the usual report's dice, in its order and under its set numbers, and nothing that I must delete before I import it. It's empty if there's no set, and the exit code is the usual report's. Standard error gets just each unsplit factor with its disclosure, and then the "Stopped" line or the line that says there's no set. A refused request gets only its refusal.
 10. If any of my report couldn't be written, including those lines on standard error, I'm told so where that's possible, and the exit code isn't that of an answer.
 11. Waiting longer for `--keep` never costs me more memory for sets that I won't be shown.
 
@@ -26,7 +26,8 @@ Reading a request:
 - `--within` is written like `2` or `0.5`, and not `.5` or `2.50`. It's refused without `--keep`, even as `--within 0`.
 
 Finding the sets:
-- The original needn't fit the blanks or the limits.
+- The original needn't fit the blanks or the limits, and a new set needn't have as many rolls as it does.
+- Two sets are copies if their dice pair off so that the two in each pair show every number with the same chance.
 - Each original die is factored by itself, so each leaves at most one unsplit factor. Any factor that isn't cyclotomic counts as unsplit, even if it couldn't be split.
 - A die is refused if one of its factors, or what's left while they're divided out, has a coefficient too large for 64 bits. That takes a very wide die with a factor that's repeated many times.
 - A new set with too many rolls for 64 bits refuses the request once the search reaches it, even if it might have failed `--keep`. `--distinct` never reaches a copy on larger blanks, so `39d3 --shapes d3,d6 --min 0` is refused only without it.
